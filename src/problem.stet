@@ -1,0 +1,26 @@
+// Why a letter was refused. A case's number is the index of the stroke that's at fault.
+pub type Problem =
+  | bad_size
+  | wrong_ink_size
+  | no_strokes
+  | empty_stroke(Int)
+  | bad_point(Int)
+  | bad_reach(Int)
+  | bad_pace
+  | too_long
+
+Problem is Shown {
+  fn text(self) -> Text {
+    match self {
+      :bad_size => "a shape needs a positive width and height, and at most 2^32 pixels"
+      :wrong_ink_size => "a shape needs one byte of ink for each pixel"
+      :no_strokes => "a letter needs at least one stroke"
+      :empty_stroke(i) => "stroke {i} has no points"
+      :bad_point(i) => "stroke {i} has a point that's far outside the picture, or isn't a number"
+      :bad_reach(i) => "stroke {i} needs a reach that's positive and finite"
+      :bad_pace =>
+        "a pace needs a positive, finite speed, a lift of 1ms or more and a dot of 0s or more"
+      :too_long => "the lesson would last more than 2^32 - 1 milliseconds (49 days)"
+    }
+  }
+}

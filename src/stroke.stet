@@ -1,0 +1,39 @@
+// The teacher's center lines.
+
+import ./problem { Problem }
+import ./shape { Shape }
+
+// A position in pixels, from the picture's top left corner. The middle of the first pixel is at
+// (0.5, 0.5).
+pub data Point { x: F64, y: F64 }
+
+pub fn Point.distance_to(self, other: Point) -> F64 {
+  (dx, dy) = (other.x - @x, other.y - @y)
+  (dx * dx + dy * dy).sqrt()
+}
+
+// Returns the point that's a fraction of the way to another.
+pub fn Point.toward(self, other: Point, fraction: F64) -> Point {
+  Point { x: @x + (other.x - @x) * fraction, y: @y + (other.y - @y) * fraction }
+}
+
+// What the pencil draws between two lifts: straight lines through the points, or a dot if there's
+// only one. `reach` is how far its ink extends from that line, in pixels.
+pub data Stroke { points: List<Point>, reach: F64 }
+
+pub fn check(strokes: [Stroke], shape: Shape) fails Problem {
+  if strokes.is_empty() { fail :no_strokes }
+  for index, stroke in strokes {
+    if stroke.points.is_empty() { fail :empty_stroke(index) }
+    if not stroke.points.all(point => is_near(point, shape)) { fail :bad_point(index) }
+    if not (stroke.reach > 0.0 and stroke.reach.is_finite()) { fail :bad_reach(index) }
+  }
+}
+
+// A line may run off a tightly cropped picture. But one that's a whole picture away is in the wrong
+// units, and the child would watch a blank page while the pencil drew out of sight.
+fn is_near(point: Point, shape: Shape) -> Bool {
+  (width, height) = (F64(shape.width), F64(shape.height))
+  margin = max(width, height)
+  -margin <= point.x <= width + margin and -margin <= point.y <= height + margin
+}
