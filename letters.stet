@@ -4,6 +4,7 @@
 pub module
 
 import ./src/problem
+import ./src/route
 import ./src/shape
 import ./src/stroke
 
@@ -13,3 +14,5 @@ pub type Problem = problem.Problem
 pub type Shape = shape.Shape
 pub type Point = stroke.Point
 pub type Stroke = stroke.Stroke
+pub type Pace = route.Pace
+pub type Pencil = route.Pencil

@@ -1,0 +1,97 @@
+// The pencil's timetable: where it is at each moment, and whether it's on the paper.
+
+import ./problem { Problem }
+import ./stroke { Point, Stroke }
+
+// Moments are kept as milliseconds since the lesson began.
+pub type Tick = u32
+
+pub data Pace {
+  pixels_per_second: F64 = 100.0,
+  // How long the pencil is in the air before each stroke, and after the last.
+  lift: Duration = 400ms,
+  // The least time that the pencil stays down, so that a dot can be seen being made.
+  dot: Duration = 150ms,
+}
+
+// While the pencil is lifted, `stroke` is the one that it's about to draw, or else the last.
+pub data Pencil { at: Point, is_down: Bool, stroke: Int }
+
+// A straight piece of a stroke. The pencil leaves `from` at `start` and arrives at `to` at `end`,
+// which are in ticks, with their fractions.
+pub data Segment { from: Point, to: Point, reach: F64, start: F64, end: F64 }
+
+// One stroke's part of the route. The pencil is on the paper from `down` to `up`, including both.
+pub data Leg { down: Tick, up: Tick, segments: List<Segment> } where not segments.is_empty()
+
+// No two legs share a tick, so a pixel's moment also says which stroke it belongs to.
+pub type Route { pub readonly legs: List<Leg>, pub readonly end: Tick }
+  claim not @legs.is_empty()
+  claim every leg in @legs { 0 < leg.down <= leg.up < @end }
+  claim every i in 1..@legs.size { @legs[i - 1].up < @legs[i].down }
+
+// The strokes have to have passed `stroke.check`.
+pub fn Route.new(strokes: [Stroke], pace: Pace) -> Route fails Problem {
+  require not strokes.is_empty()
+
+  claim if succeeds { result.legs.size == strokes.size }
+
+  speed = pace.pixels_per_second
+  lift = pace.lift.ms()
+  if not (speed > 0.0 and speed.is_finite()) or lift < 1 or pace.dot < 0s { fail :bad_pace }
+
+  var legs = List<Leg>()
+  var now = Tick.of(lift) else fail :too_long
+  for stroke in strokes {
+    segments = time_segments(stroke, now, speed)
+    arrival = segments[segments.size - 1].end.ceil().to_int(0, Tick.max_value()) else fail :too_long
+    up = Tick.of(max(arrival, now + pace.dot.ms())) else fail :too_long
+    legs.push(Leg { down: now, up, segments })
+    now = Tick.of(up + lift) else fail :too_long
+  }
+
+  Route { legs, end: now }
+}
+
+// A dot is one segment with no length.
+fn time_segments(stroke: Stroke, down: Tick, pixels_per_second: F64) -> List<Segment> {
+  points = stroke.points
+  var segments = List<Segment>(), from = points[0], start = F64(down), length = 0.0
+  for to in points[min(1, points.size - 1)..] {
+    length += from.distance_to(to)
+    end = F64(down) + length * 1000.0 / pixels_per_second
+    segments.push(Segment { from, to, reach: stroke.reach, start, end })
+    (from, start) = (to, end)
+  }
+
+  segments
+}
+
+// Returns the stroke that's being drawn, or else the next, or else the last.
+pub fn Route.stroke_at(self, moment: Duration) -> Int {
+  claim 0 <= result < @legs.size
+
+  min(@legs.partition_point(leg => Duration.from_ms(leg.up) < moment), @legs.size - 1)
+}
+
+pub fn Route.pencil_at(self, moment: Duration) -> Pencil {
+  stroke = @stroke_at(moment)
+  leg = @legs[stroke]
+  now = F64(moment.micros()) / 1000.0
+  if now >= F64(leg.down) or stroke == 0 {
+    return Pencil { at: leg.point_at(now), is_down: F64(leg.down) <= now <= F64(leg.up), stroke }
+  }
+
+  // Between strokes, it glides from the end of one to the start of the next.
+  before = @legs[stroke - 1]
+  fraction = (now - F64(before.up)) / F64(leg.down - before.up)
+  Pencil { at: before.point_at(now).toward(leg.point_at(now), fraction), is_down: false, stroke }
+}
+
+// Before the stroke this is its first point, and after it, its last.
+fn Leg.point_at(self, now: F64) -> Point {
+  segment = @segments.get(@segments.partition_point(each => each.end <= now))
+    else return @segments[@segments.size - 1].to
+  if now <= segment.start { return segment.from }
+  segment.from.toward(segment.to, (now - segment.start) / (segment.end - segment.start))
+}

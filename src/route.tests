@@ -1,0 +1,62 @@
+import ./helpers { line }
+
+// An L that's drawn from 400 to 1100 ms, and then a dot from 1500 to 1650 ms.
+fn sample() -> Route {
+  corner = line([(0.0, 0.0), (0.0, 40.0), (0.0, 40.0), (30.0, 40.0)], 1.0)
+  Route([corner, line([(10.0, 0.0)], 1.0)], Pace {})
+}
+
+fn pencil(moment: Duration) -> (F64, F64, Bool, Int) {
+  Pencil { at, is_down, stroke } = sample().pencil_at(moment)
+  (at.x, at.y, is_down, stroke)
+}
+
+test "the pencil draws at a steady speed, and glides between strokes" {
+  expect pencil(-1s) == (0.0, 0.0, false, 0)
+  expect pencil(399ms) == (0.0, 0.0, false, 0)
+  expect pencil(400ms) == (0.0, 0.0, true, 0)
+  expect pencil(600ms) == (0.0, 20.0, true, 0)
+  expect pencil(800ms) == (0.0, 40.0, true, 0)
+  expect pencil(950ms) == (15.0, 40.0, true, 0)
+  expect pencil(1100ms) == (30.0, 40.0, true, 0)
+  expect pencil(1300ms) == (20.0, 20.0, false, 1)
+  expect pencil(1500ms) == (10.0, 0.0, true, 1)
+  expect pencil(1650ms) == (10.0, 0.0, true, 1)
+  expect pencil(1651ms) == (10.0, 0.0, false, 1)
+  expect pencil(1h) == (10.0, 0.0, false, 1)
+}
+
+test "the lesson ends with a lift" { expect sample().end == 2050 }
+
+test "the pencil never jumps" {
+  route = sample()
+  for ms in 0..2100 {
+    step = route.pencil_at(ms * 1ms).at.distance_to(route.pencil_at((ms + 1) * 1ms).at)
+    expect step < 0.12
+  }
+}
+
+test "an impossible pace is refused" {
+  pace = each(
+    Pace { pixels_per_second: 0.0 },
+    Pace { pixels_per_second: -1.0 },
+    Pace { pixels_per_second: 0.0 / 0.0 },
+    Pace { pixels_per_second: F64.infinity() },
+    Pace { lift: 999us },
+    Pace { dot: -1us },
+  )
+
+  expect Route([line([(0.0, 0.0)], 1.0)], pace) fails :bad_pace
+}
+
+test "a lesson that's too long for its clock is refused" {
+  pace = each(
+    Pace { pixels_per_second: 1e-9 },
+    Pace { pixels_per_second: 1e-320 },
+    Pace { lift: 600h },
+    Pace { lift: 1200h },
+    Pace { dot: 1200h },
+  )
+
+  expect Route([line([(0.0, 0.0), (9.0, 0.0)], 1.0)], pace) fails :too_long
+}
