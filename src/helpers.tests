@@ -1,3 +1,4 @@
+import random
 import ./shape { Shape }
 import ./stroke { Point, Stroke }
 
@@ -7,4 +8,30 @@ pub fn solid(width: Int, height: Int) -> Shape {
 
 pub fn line(points: [(F64, F64)], reach: F64) -> Stroke {
   Stroke { points: points.map(((x, y)) => Point { x, y }), reach }
+}
+
+// A picture of noise and some scribbles, some of which run off it. Their numbers are whole
+// quarters, so that many pixels are exactly at the limit of a stroke's reach.
+pub fn random_letter(seed: u64) -> (Shape, List<Stroke>) {
+  var rng = random.new(seed)
+  (width, height) = (3 + rng.below(80), 3 + rng.below(16))
+  density = 1 + rng.below(4)
+  ink = List.filled_by(width * height, _ => {
+    if rng.below(4) < density { u8(1 + rng.below(255)) } else { 0 }
+  })
+
+  strokes = List.filled_by(1 + rng.below(4), _ => {
+    step = 1 << rng.below(3)
+    points = List.filled_by(1 + rng.below(5), _ => {
+      (random_position(edit rng, width, step), random_position(edit rng, height, step))
+    })
+
+    line(points, F64(1 + rng.below(20)) / 4.0)
+  })
+
+  (Shape(width, height, ink), strokes)
+}
+
+fn random_position(edit rng: random.Rng, size: Int, quarters_per_step: Int) -> F64 {
+  F64(rng.below(4 * (size + 5) / quarters_per_step) * quarters_per_step) / 4.0 - 2.5
 }
