@@ -17,6 +17,13 @@ pub fn PixelSet.of_ink(ink: [u8]) -> PixelSet {
 
 pub fn PixelSet.has(self, index: Size) -> Bool { (@words[index >> 6] >> (index & 63)) & 1 == 1 }
 
+// Returns whether it was a member.
+pub fn PixelSet.remove(edit self, index: Size) -> Bool {
+  if not @has(index) { return false }
+  @words[index >> 6] ^= u64(1) << (index & 63)
+  true
+}
+
 // Calls `matches` once for each member in first..end, in order, and removes those that it accepts.
 pub inline fn PixelSet.remove_where(edit self, first: Size, end: Size, matches: fn(Size) -> Bool) {
   if first >= end { return }

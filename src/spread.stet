@@ -1,0 +1,48 @@
+// Times the ink that's beyond every stroke's reach, such as serifs, corners and soft edges.
+//
+// Moments spread outward from the ink that was reached, a ring of pixels at a time. They spread
+// only through ink, so a serif isn't given to a stroke that merely passes near it.
+
+import ./pixel_set { PixelSet }
+import ./route { Tick }
+import ./shape { Shape }
+
+// Sets the moment of each pixel in `untimed` that's joined to a timed one, and removes it. A pixel
+// that has no moment has to be 0 in `moments`.
+pub fn time_joined(shape: Shape, edit untimed: PixelSet, edit moments: [Tick]) {
+  var ring = List<u32>(), next_ring = List<u32>(), found = List<Tick>()
+  untimed.remove_where(0, shape.ink.size, index => {
+    is_joined = latest_around(shape, moments, index) != 0
+    if is_joined { ring.push(u32(index)) }
+    is_joined
+  })
+
+  while not ring.is_empty() {
+    // The whole ring is read before any of it is written, or moments would run along it.
+    found.clear()
+    for index in ring { found.push(latest_around(shape, moments, index)) }
+    for i, index in ring {
+      moments[index] = found[i]
+      each_around(shape, index, near => if untimed.remove(near) { next_ring.push(u32(near)) })
+    }
+
+    swap(edit ring, edit next_ring)
+    next_ring.clear()
+  }
+}
+
+// Taking the latest moment keeps an edge from running ahead of the pencil. And in the corner of a
+// crossing it chooses the later stroke, so that nothing sprouts.
+fn latest_around(shape: Shape, moments: [Tick], index: Size) -> Tick {
+  var latest: Tick = 0
+  each_around(shape, index, near => { latest = max(latest, moments[near]) })
+  latest
+}
+
+// Visits the square of nine pixels around one, as far as it's in the picture.
+inline fn each_around(shape: Shape, index: Size, visit: fn(Size)) {
+  (x, y) = (index % shape.width, index / shape.width)
+  for row in max(y - 1, 0)..min(y + 2, shape.height) {
+    for column in max(x - 1, 0)..min(x + 2, shape.width) { visit(row * shape.width + column) }
+  }
+}
