@@ -7,6 +7,7 @@ import ./src/problem
 import ./src/route
 import ./src/shape
 import ./src/stroke
+import ./src/timeline
 
 pub type Side = shape.Side
 
@@ -16,3 +17,6 @@ pub type Point = stroke.Point
 pub type Stroke = stroke.Stroke
 pub type Pace = route.Pace
 pub type Pencil = route.Pencil
+pub type Timeline = timeline.Timeline
+pub type Timing = timeline.Timing
+pub type Dab = timeline.Dab

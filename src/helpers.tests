@@ -35,3 +35,8 @@ pub fn random_letter(seed: u64) -> (Shape, List<Stroke>) {
 fn random_position(edit rng: random.Rng, size: Int, quarters_per_step: Int) -> F64 {
   F64(rng.below(4 * (size + 5) / quarters_per_step) * quarters_per_step) / 4.0 - 2.5
 }
+
+// In a drawing, a dot is paper and anything else is solid ink.
+pub fn drawing(rows: [Str]) -> Shape {
+  Shape(rows[0].size, rows.size, rows.join("").bytes.map(cell => if cell == '.' { 0 } else { 255 }))
+}

@@ -95,3 +95,7 @@ fn Leg.point_at(self, now: F64) -> Point {
   if now <= segment.start { return segment.from }
   segment.from.toward(segment.to, (now - segment.start) / (segment.end - segment.start))
 }
+
+pub spec fn Route.is_down(self, tick: Int) -> Bool {
+  any leg in @legs { leg.down <= tick <= leg.up }
+}

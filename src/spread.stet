@@ -10,6 +10,8 @@ import ./shape { Shape }
 // Sets the moment of each pixel in `untimed` that's joined to a timed one, and removes it. A pixel
 // that has no moment has to be 0 in `moments`.
 pub fn time_joined(shape: Shape, edit untimed: PixelSet, edit moments: [Tick]) {
+  claim every moment in moments { moment == 0 or (old moments).has(moment) }
+
   var ring = List<u32>(), next_ring = List<u32>(), found = List<Tick>()
   untimed.remove_where(0, shape.ink.size, index => {
     is_joined = latest_around(shape, moments, index) != 0
@@ -34,6 +36,8 @@ pub fn time_joined(shape: Shape, edit untimed: PixelSet, edit moments: [Tick]) {
 // Taking the latest moment keeps an edge from running ahead of the pencil. And in the corner of a
 // crossing it chooses the later stroke, so that nothing sprouts.
 fn latest_around(shape: Shape, moments: [Tick], index: Size) -> Tick {
+  claim result == 0 or moments.has(result)
+
   var latest: Tick = 0
   each_around(shape, index, near => { latest = max(latest, moments[near]) })
   latest

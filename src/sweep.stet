@@ -11,12 +11,16 @@ import ./stroke { Point }
 
 // Sets the moment of each pixel in `untimed` that's within reach of the route, and removes it.
 pub fn time_reached(shape: Shape, route: Route, edit untimed: PixelSet, edit moments: [Tick]) {
+  claim every i, moment in moments { moment == (old moments)[i] or route.is_down(moment) }
+
   for leg in route.legs {
     for segment in leg.segments { sweep(shape, leg, segment, edit untimed, edit moments) }
   }
 }
 
 fn sweep(shape: Shape, leg: Leg, segment: Segment, edit untimed: PixelSet, edit moments: [Tick]) {
+  claim every i, moment in moments { moment == (old moments)[i] or leg.down <= moment <= leg.up }
+
   Segment { from, to, reach, start, end } = segment
   (top, bottom) = pixels_between(min(from.y, to.y) - reach, max(from.y, to.y) + reach, shape.height)
   for y in top..bottom {

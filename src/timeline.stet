@@ -1,0 +1,100 @@
+// A letter whose every ink pixel has a stroke and a moment.
+
+import ./pixel_set { PixelSet }
+import ./problem { Problem }
+import ./route { Pace, Pencil, Route, Tick }
+import ./shape { Shape }
+import ./spread
+import ./stroke { Stroke }
+import ./sweep
+
+// One pixel's worth of ink. Its index is y * width + x.
+pub data Dab { index: u32, due_ms: Tick, ink: u8 }
+
+pub data Timing { stroke: Int, moment: Duration }
+
+pub type Timeline {
+  pub readonly shape: Shape,
+  // Every ink pixel, in the order that they come due.
+  pub readonly dabs: List<Dab>,
+  // How many ink pixels no stroke leads to. They appear as the last stroke ends. If there are more
+  // than a few specks, a stroke is missing.
+  pub readonly stray_count: Size,
+  route: Route,
+  moments: List<Tick>,
+}
+  claim @moments.size == @shape.ink.size
+  claim every i, ink in @shape.ink { ink == 0 or @route.is_down(@moments[i]) }
+  claim lists_the_ink(@dabs, @shape.ink, @moments)
+  claim @dabs.sorted((a, b) => a.due_ms < b.due_ms)
+
+// The strokes are in the order that they're written.
+pub fn Timeline.new(take shape: Shape, strokes: [Stroke], pace: Pace = Pace {}) -> Timeline
+    fails Problem {
+  claim if succeeds { identical(result.shape, old shape) }
+
+  stroke.check(strokes, shape)
+  route = Route(strokes, pace)
+  var untimed = PixelSet.of_ink(shape.ink), moments = List.filled(shape.ink.size, Tick(0))
+  sweep.time_reached(shape, route, edit untimed, edit moments)
+  spread.time_joined(shape, edit untimed, edit moments)
+  stray_count = time_strays(shape.ink, route.legs[route.legs.size - 1].up, edit moments)
+  dabs = sorted_dabs(shape.ink, moments)
+  Timeline { shape, dabs, stray_count, route, moments }
+}
+
+fn time_strays(ink: [u8], last: Tick, edit moments: [Tick]) -> Size {
+  require moments.size == ink.size
+
+  var count: Size = 0
+  for i in 0..ink.size {
+    if ink[i] != 0 and moments[i] == 0 {
+      moments[i] = last
+      count += 1
+    }
+  }
+
+  count
+}
+
+fn sorted_dabs(ink: [u8], moments: [Tick]) -> List<Dab> {
+  require moments.size == ink.size
+
+  claim lists_the_ink(result, ink, moments)
+  claim result.sorted((a, b) => a.due_ms < b.due_ms)
+
+  var dabs = List<Dab>()
+  for i in 0..ink.size {
+    if ink[i] != 0 {
+      dabs.push(Dab { index: u32(i), due_ms: moments[i], ink: ink[i] })
+    }
+  }
+
+  dabs.sort_by_int(dab => dab.due_ms)
+  dabs
+}
+
+// The whole lesson, including the lifts before the first stroke and after the last.
+pub fn Timeline.duration(self) -> Duration { Duration.from_ms(@route.end) }
+
+// Returns none for bare paper, or for a place outside the picture.
+pub fn Timeline.timing_at(self, x: Int, y: Int) -> Timing? {
+  if not (0 <= x < @shape.width and 0 <= y < @shape.height) { return none }
+  index = y * @shape.width + x
+  if @shape.ink[index] == 0 { return none }
+  moment = Duration.from_ms(@moments[index])
+  Timing { stroke: @route.stroke_at(moment), moment }
+}
+
+pub fn Timeline.pencil_at(self, moment: Duration) -> Pencil { @route.pencil_at(moment) }
+
+// Each dab is an ink pixel with its own amount and moment, and each ink pixel has a dab.
+spec fn lists_the_ink(dabs: [Dab], ink: [u8], moments: [Tick]) -> Bool {
+  moments.size == ink.size
+    and (every dab in dabs {
+      dab.index < ink.size and 0 < dab.ink == ink[dab.index] and dab.due_ms == moments[dab.index]
+    })
+    and every i in 0..ink.size {
+      ink[i] == 0 or any dab in dabs { dab.index == i }
+    }
+}

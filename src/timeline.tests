@@ -1,0 +1,61 @@
+import ./helpers { drawing, line, random_letter }
+
+// Draws each pixel as the number of its stroke.
+fn owners(timeline: Timeline) -> List<Text> {
+  List.filled_by(timeline.shape.height, y => {
+    List
+      .filled_by(timeline.shape.width, x => {
+        if timeline.timing_at(x, y) is some(timing) { "{timing.stroke}" } else { "." }
+      })
+      .join("")
+  })
+}
+
+test "a crossing belongs to whichever stroke is first" {
+  shape = drawing(["..###..", "#######", "#######", "#######", "..###.."])
+  (stem, bar) = (line([(3.5, 0.5), (3.5, 4.5)], 1.5), line([(0.5, 2.5), (6.5, 2.5)], 1.5))
+  expect owners(Timeline(shape, [stem, bar]))
+    == ["..000..", "1100011", "1100011", "1100011", "..000.."]
+  expect owners(Timeline(shape, [bar, stem]))
+    == ["..111..", "0000000", "0000000", "0000000", "..111.."]
+}
+
+test "ink that no stroke leads to is counted, and appears as the last stroke ends" {
+  strokes = [line([(0.5, 0.5), (0.5, 2.5)], 0.5), line([(4.5, 0.5)], 0.5)]
+  timeline = Timeline(drawing(["#.#.#", "#...#", "#...."]), strokes)
+  expect owners(timeline) == ["0.1.1", "0...1", "0...."] and timeline.stray_count == 1
+  expect timeline.timing_at(2, 0) == Timing { stroke: 1, moment: 1100ms }
+  expect timeline.duration() == 1500ms
+}
+
+test "a place outside the picture has no timing" {
+  timeline = Timeline(drawing(["##", "##"]), [line([(1.0, 1.0)], 1.0)])
+  (x, y) = each((-1, 1), (2, 0), (0, -1), (0, 2), (Int.max_value(), Int.max_value()))
+  expect timeline.timing_at(x, y) is none
+}
+
+test "bad strokes and a bad pace are refused" {
+  expect Timeline(drawing(["#"]), []) fails :no_strokes
+  expect Timeline(drawing(["#"]), [line([(0.5, 0.5)], 1.0)], Pace { lift: 0s }) fails :bad_pace
+}
+
+test "each ink pixel is listed once, in order, for a moment when its stroke is being drawn" (
+  seed: u64,
+) {
+  (shape, strokes) = random_letter(seed)
+  timeline =
+    Timeline(shape, strokes, each(Pace {}, Pace { pixels_per_second: 1e9, lift: 1ms, dot: 0s }))
+  var picture = List.filled(shape.ink.size, u8(0)), previous = Timing { stroke: 0, moment: 0s }
+  for dab in timeline.dabs {
+    expect picture[dab.index] == 0
+    picture[dab.index] = dab.ink
+    timing = try timeline.timing_at(dab.index % shape.width, dab.index / shape.width)
+    expect timing.moment.ms() == dab.due_ms
+    expect timing.moment >= previous.moment and timing.stroke >= previous.stroke
+    pencil = timeline.pencil_at(timing.moment)
+    expect pencil.is_down and pencil.stroke == timing.stroke
+    previous = timing
+  }
+
+  expect picture == shape.ink
+}
