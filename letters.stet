@@ -3,6 +3,7 @@
 
 pub module
 
+import ./src/player
 import ./src/problem
 import ./src/route
 import ./src/shape
@@ -20,3 +21,4 @@ pub type Pencil = route.Pencil
 pub type Timeline = timeline.Timeline
 pub type Timing = timeline.Timing
 pub type Dab = timeline.Dab
+pub type Player = player.Player

@@ -11,6 +11,8 @@ import ./sweep
 // One pixel's worth of ink. Its index is y * width + x.
 pub data Dab { index: u32, due_ms: Tick, ink: u8 }
 
+pub fn Dab.is_due(self, now: Duration) -> Bool { Duration.from_ms(@due_ms) <= now }
+
 pub data Timing { stroke: Int, moment: Duration }
 
 pub type Timeline {
@@ -87,6 +89,12 @@ pub fn Timeline.timing_at(self, x: Int, y: Int) -> Timing? {
 }
 
 pub fn Timeline.pencil_at(self, moment: Duration) -> Pencil { @route.pencil_at(moment) }
+
+// What a pixel should show at a moment.
+pub spec fn Timeline.ink_at(self, index: Int, now: Duration) -> u8 {
+  is_due = 0 <= index < @moments.size and Duration.from_ms(@moments[index]) <= now
+  if is_due { @shape.ink[index] } else { 0 }
+}
 
 // Each dab is an ink pixel with its own amount and moment, and each ink pixel has a dab.
 spec fn lists_the_ink(dabs: [Dab], ink: [u8], moments: [Tick]) -> Bool {
