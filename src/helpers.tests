@@ -1,4 +1,6 @@
 import random
+import ./reach
+import ./route { Pace, Route }
 import ./shape { Shape }
 import ./stroke { Point, Stroke }
 
@@ -6,8 +8,13 @@ pub fn solid(width: Int, height: Int) -> Shape {
   Shape(width, height, List.filled(width * height, u8(255)))
 }
 
-pub fn line(points: [(F64, F64)], reach: F64) -> Stroke {
-  Stroke { points: points.map(((x, y)) => Point { x, y }), reach }
+pub fn line(points: [(F64, F64)], given_reach: F64? = none) -> Stroke {
+  Stroke { points: points.map(((x, y)) => Point { x, y }), reach: given_reach }
+}
+
+// For strokes whose reach is given, which don't depend on the shape.
+pub fn route_of(strokes: [Stroke], pace: Pace) -> Route {
+  Route(reach.pieces(strokes, solid(1, 1)), pace)
 }
 
 // A picture of noise and some scribbles, some of which run off it. Their numbers are whole
@@ -30,6 +37,18 @@ pub fn random_letter(seed: u64) -> (Shape, List<Stroke>) {
   })
 
   (Shape(width, height, ink), strokes)
+}
+
+// The same, with every other stroke's reach left to be measured.
+pub fn random_mixed_letter(seed: u64) -> (Shape, List<Stroke>) {
+  (shape, strokes) = random_letter(seed)
+  (
+    shape,
+    List.filled_by(strokes.size, i => Stroke {
+      ..strokes[i],
+      reach: if i % 2 == 0 { none } else { strokes[i].reach },
+    }),
+  )
 }
 
 fn random_position(edit rng: random.Rng, size: Int, quarters_per_step: Int) -> F64 {

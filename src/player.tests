@@ -1,4 +1,4 @@
-import ./helpers { drawing, line, random_letter }
+import ./helpers { drawing, line, random_mixed_letter }
 
 // Its pixels are due at 400, 410, 420 and 430 ms, and it ends at 950 ms.
 fn dash() -> Player {
@@ -41,7 +41,7 @@ test "after any steps, the picture and a caller's canvas show just the pixels th
   seed: u64,
   steps: List<Step>,
 ) {
-  (shape, strokes) = random_letter(seed)
+  (shape, strokes) = random_mixed_letter(seed)
   timeline = Timeline(shape, strokes)
   unit = timeline.duration() / 200
   var player = Player(timeline), canvas = List.filled(shape.ink.size, u8(0)), now = 0s

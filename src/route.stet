@@ -1,7 +1,8 @@
 // The pencil's timetable: where it is at each moment, and whether it's on the paper.
 
 import ./problem { Problem }
-import ./stroke { Point, Stroke }
+import ./reach { Piece }
+import ./stroke { Point }
 
 // Moments are kept as milliseconds since the lesson began.
 pub type Tick = u32
@@ -17,7 +18,7 @@ pub data Pace {
 // While the pencil is lifted, `stroke` is the one that it's about to draw, or else the last.
 pub data Pencil { at: Point, is_down: Bool, stroke: Int }
 
-// A straight piece of a stroke. The pencil leaves `from` at `start` and arrives at `to` at `end`,
+// A piece with its times. The pencil leaves `from` at `start` and arrives at `to` at `end`,
 // which are in ticks, with their fractions.
 pub data Segment { from: Point, to: Point, reach: F64, start: F64, end: F64 }
 
@@ -30,8 +31,8 @@ pub type Route { pub readonly legs: List<Leg>, pub readonly end: Tick }
   claim every leg in @legs { 0 < leg.down <= leg.up < @end }
   claim every i in 1..@legs.size { @legs[i - 1].up < @legs[i].down }
 
-// The strokes have to have passed `stroke.check`.
-pub fn Route.new(strokes: [Stroke], pace: Pace) -> Route fails Problem {
+// Each stroke has to have at least one piece.
+pub fn Route.new(strokes: [List<Piece>], pace: Pace) -> Route fails Problem {
   require not strokes.is_empty()
 
   claim if succeeds { result.legs.size == strokes.size }
@@ -53,15 +54,14 @@ pub fn Route.new(strokes: [Stroke], pace: Pace) -> Route fails Problem {
   Route { legs, end: now }
 }
 
-// A dot is one segment with no length.
-fn time_segments(stroke: Stroke, down: Tick, pixels_per_second: F64) -> List<Segment> {
-  points = stroke.points
-  var segments = List<Segment>(), from = points[0], start = F64(down), length = 0.0
-  for to in points[min(1, points.size - 1)..] {
+fn time_segments(pieces: [Piece], down: Tick, pixels_per_second: F64) -> List<Segment> {
+  var segments = List<Segment>(), start = F64(down), length = 0.0
+  for piece in pieces {
+    Piece { from, to, reach } = piece
     length += from.distance_to(to)
     end = F64(down) + length * 1000.0 / pixels_per_second
-    segments.push(Segment { from, to, reach: stroke.reach, start, end })
-    (from, start) = (to, end)
+    segments.push(Segment { from, to, reach, start, end })
+    start = end
   }
 
   segments

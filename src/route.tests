@@ -1,9 +1,9 @@
-import ./helpers { line }
+import ./helpers { line, route_of }
 
 // An L that's drawn from 400 to 1100 ms, and then a dot from 1500 to 1650 ms.
 fn sample() -> Route {
   corner = line([(0.0, 0.0), (0.0, 40.0), (0.0, 40.0), (30.0, 40.0)], 1.0)
-  Route([corner, line([(10.0, 0.0)], 1.0)], Pace {})
+  route_of([corner, line([(10.0, 0.0)], 1.0)], Pace {})
 }
 
 fn pencil(moment: Duration) -> (F64, F64, Bool, Int) {
@@ -46,7 +46,7 @@ test "an impossible pace is refused" {
     Pace { dot: -1us },
   )
 
-  expect Route([line([(0.0, 0.0)], 1.0)], pace) fails :bad_pace
+  expect route_of([line([(0.0, 0.0)], 1.0)], pace) fails :bad_pace
 }
 
 test "a lesson that's too long for its clock is refused" {
@@ -58,5 +58,5 @@ test "a lesson that's too long for its clock is refused" {
     Pace { dot: 1200h },
   )
 
-  expect Route([line([(0.0, 0.0), (9.0, 0.0)], 1.0)], pace) fails :too_long
+  expect route_of([line([(0.0, 0.0), (9.0, 0.0)], 1.0)], pace) fails :too_long
 }

@@ -12,9 +12,21 @@ import ./shape { Shape }
 pub fn time_joined(shape: Shape, edit untimed: PixelSet, edit moments: [Tick]) {
   claim every moment in moments { moment == 0 or (old moments).has(moment) }
 
+  // Corners come last. A step across one is long enough to jump from a stroke's edge to the soft
+  // edge of a later stroke that crosses it.
+  spread(shape, :sides, edit untimed, edit moments)
+  spread(shape, :sides_and_corners, edit untimed, edit moments)
+}
+
+type Steps = sides | sides_and_corners
+
+inline fn spread(shape: Shape, steps: Steps, edit untimed: PixelSet, edit moments: [Tick]) {
+  claim every moment in moments { moment == 0 or (old moments).has(moment) }
+
   var ring = List<u32>(), next_ring = List<u32>(), found = List<Tick>()
   untimed.remove_where(0, shape.ink.size, index => {
-    is_joined = latest_around(shape, moments, index) != 0
+    var is_joined = false
+    each_around(shape, steps, index, near => if moments[near] != 0 { is_joined = true })
     if is_joined { ring.push(u32(index)) }
     is_joined
   })
@@ -25,7 +37,9 @@ pub fn time_joined(shape: Shape, edit untimed: PixelSet, edit moments: [Tick]) {
     for index in ring { found.push(latest_around(shape, moments, index)) }
     for i, index in ring {
       moments[index] = found[i]
-      each_around(shape, index, near => if untimed.remove(near) { next_ring.push(u32(near)) })
+      each_around(shape, steps, index, near => if untimed.remove(near) {
+        next_ring.push(u32(near))
+      })
     }
 
     swap(edit ring, edit next_ring)
@@ -39,14 +53,20 @@ fn latest_around(shape: Shape, moments: [Tick], index: Size) -> Tick {
   claim result == 0 or moments.has(result)
 
   var latest: Tick = 0
-  each_around(shape, index, near => { latest = max(latest, moments[near]) })
+  each_around(shape, :sides_and_corners, index, near => { latest = max(latest, moments[near]) })
   latest
 }
 
-// Visits the square of nine pixels around one, as far as it's in the picture.
-inline fn each_around(shape: Shape, index: Size, visit: fn(Size)) {
-  (x, y) = (index % shape.width, index / shape.width)
-  for row in max(y - 1, 0)..min(y + 2, shape.height) {
-    for column in max(x - 1, 0)..min(x + 2, shape.width) { visit(row * shape.width + column) }
+inline fn each_around(shape: Shape, steps: Steps, index: Size, visit: fn(Size)) {
+  width = shape.width
+  x = index % width
+  (has_left, has_right) = (x > 0, x < width - 1)
+  if has_left { visit(index - 1) }
+  if has_right { visit(index + 1) }
+  for near in [index - width, index + width] {
+    if not 0 <= near < shape.ink.size { continue }
+    visit(near)
+    if steps is :sides_and_corners and has_left { visit(near - 1) }
+    if steps is :sides_and_corners and has_right { visit(near + 1) }
   }
 }

@@ -1,7 +1,7 @@
 import random
 
 // Spreads over a drawing, in which a digit is a moment, # is untimed ink and a dot is paper.
-fn spread(rows: [Str]) -> List<Text> {
+fn after_spreading(rows: [Str]) -> List<Text> {
   (width, cells) = (rows[0].size, rows.join("").into_bytes())
   shape = Shape(width, rows.size, cells.map(cell => u8(Int(cell != '.'))))
   var untimed = PixelSet.of_ink(cells.map(cell => u8(Int(cell == '#'))))
@@ -15,41 +15,49 @@ fn spread(rows: [Str]) -> List<Text> {
 }
 
 test "a serif goes with the stroke that it's joined to, and not with a nearer one" {
-  expect spread(["1.....", "1.....", "1.....", "1.####", "1....7"])
+  expect after_spreading(["1.....", "1.....", "1.....", "1.####", "1....7"])
     == ["1.....", "1.....", "1.....", "1.7777", "1....7"]
 }
 
 test "a hairline that's joined only at its corners is followed" {
-  expect spread(["3..", ".#.", "..#"]) == ["3..", ".3.", "..3"]
+  expect after_spreading(["3..", ".#.", "..#"]) == ["3..", ".3.", "..3"]
 }
 
 test "an edge follows its stroke, and doesn't run ahead" {
-  expect spread(["#####", "12345"]) == ["23455", "12345"]
+  expect after_spreading(["#####", "12345"]) == ["23455", "12345"]
 }
 
 test "the corner of a crossing waits for the later stroke" {
-  expect spread(["1#..", "1###", "1999"]) == ["11..", "1999", "1999"]
+  expect after_spreading(["1#..", "1###", "1999"]) == ["11..", "1999", "1999"]
 }
 
 test "nothing spreads around the side of the picture, or to a speck" {
-  expect spread(["..5", "#.."]) == ["..5", "#.."]
+  expect after_spreading(["..5", "#.."]) == ["..5", "#.."]
 }
 
-// The plain version, which looks at every pair of pixels in each round.
-fn spread_slowly(rows: [Str]) -> List<Text> {
+test "a soft edge that touches an earlier stroke only by a corner stays with its own" {
+  expect after_spreading(["1...", ".##9"]) == ["1...", ".999"]
+}
+
+// The plain version, which looks at every pair of pixels in each round. `limit` is the square of
+// the longest step.
+fn spread_slowly(rows: [Text], limit: Int) -> List<Text> {
   var grid = rows.map(row => copy row.bytes)
   loop {
     before = copy grid
     for y, row in before {
       for x, cell in row {
         if cell != '#' { continue }
+        var latest: u8 = '0', is_joined = false
         for v, other_row in before {
           for u, other in other_row {
-            if (u - x).abs() <= 1 and (v - y).abs() <= 1 and other.is_digit() {
-              grid[y][x] = max(grid[y][x], other)  // '#' is less than any digit.
-            }
+            distance = (u - x) * (u - x) + (v - y) * (v - y)
+            if other.is_digit() and distance <= 2 { latest = max(latest, other) }
+            if other.is_digit() and distance <= limit { is_joined = true }
           }
         }
+
+        if is_joined { grid[y][x] = latest }
       }
     }
 
@@ -65,6 +73,5 @@ test "spreading agrees with a plain version" (seed: u64) {
     List.filled_by(width, _ => cells[rng.below(cells.size)]).utf8_lossy()
   })
 
-  drawing = rows.map(row => row[..])
-  expect spread(drawing) == spread_slowly(drawing)
+  expect after_spreading(rows.map(row => row[..])) == spread_slowly(spread_slowly(rows, 1), 2)
 }

@@ -18,15 +18,18 @@ pub fn Point.toward(self, other: Point, fraction: F64) -> Point {
 }
 
 // What the pencil draws between two lifts: straight lines through the points, or a dot if there's
-// only one. `reach` is how far its ink extends from that line, in pixels.
-pub data Stroke { points: List<Point>, reach: F64 }
+// only one. `reach` is how far its ink extends from that line, in pixels. If it's left out, it's
+// measured from the shape, and follows the stroke as it swells and thins.
+pub data Stroke { points: List<Point>, reach: F64? = none }
 
 pub fn check(strokes: [Stroke], shape: Shape) fails Problem {
   if strokes.is_empty() { fail :no_strokes }
   for index, stroke in strokes {
     if stroke.points.is_empty() { fail :empty_stroke(index) }
     if not stroke.points.all(point => is_near(point, shape)) { fail :bad_point(index) }
-    if not (stroke.reach > 0.0 and stroke.reach.is_finite()) { fail :bad_reach(index) }
+    if stroke.reach is some(reach) and not (reach > 0.0 and reach.is_finite()) {
+      fail :bad_reach(index)
+    }
   }
 }
 

@@ -1,4 +1,4 @@
-import ./helpers { line, random_letter, solid }
+import ./helpers { line, route_of, random_letter, solid }
 import ./route { Pace }
 import ./stroke { Stroke }
 
@@ -11,17 +11,17 @@ fn swept(shape: Shape, route: Route) -> List<Tick> {
 }
 
 test "a pixel is due when the front of the tip gets to it" {
-  route = Route([line([(0.5, 0.5), (3.5, 0.5)], 1.0)], Pace {})
+  route = route_of([line([(0.5, 0.5), (3.5, 0.5)], 1.0)], Pace {})
   expect swept(solid(6, 2), route) == [400, 400, 410, 420, 430, 0, 400, 410, 420, 430, 0, 0]
 }
 
 test "a pixel that's exactly at the limit of a slanted stroke's reach is reached" {
-  route = Route([line([(0.5, 0.5), (12.5, 16.5)], 5.0)], Pace {})
+  route = route_of([line([(0.5, 0.5), (12.5, 16.5)], 5.0)], Pace {})
   expect swept(solid(20, 20), route)[5 * 20 + 10] == 500
 }
 
 test "a huge reach takes the whole picture at once" {
-  route = Route([line([(0.0, 0.0), (2.0, 2.0)], F64.max_value())], Pace {})
+  route = route_of([line([(0.0, 0.0), (2.0, 2.0)], F64.max_value())], Pace {})
   expect swept(solid(2, 2), route) == [400, 400, 400, 400]
 }
 
@@ -43,12 +43,13 @@ fn quarters(n: F64) -> Int { (n * 4.0).to_int() else panic("not a number") }
 // when it first does, which it finds by bisection.
 fn first_reach(strokes: [Stroke], x: Int, y: Int) -> (Int, F64)? {
   for index, stroke in strokes {
+    reach = stroke.reach else panic("these tests give each reach")
     var traveled = 0.0
     for i, b in stroke.points {
       a = stroke.points[max(i - 1, 0)]
       length = (b.x - a.x).hypot(b.y - a.y)
-      if is_within_reach(a, b, stroke.reach, x, y) {
-        return (index, traveled + distance_to_touch(a, b, length, stroke.reach, x, y))
+      if is_within_reach(a, b, reach, x, y) {
+        return (index, traveled + distance_to_touch(a, b, length, reach, x, y))
       }
 
       traveled += length
@@ -73,7 +74,7 @@ fn distance_to_touch(a: Point, b: Point, length: F64, reach: F64, x: Int, y: Int
 
 test "each pixel goes to the first stroke, and the first pass of it, that reaches it" (seed: u64) {
   (shape, strokes) = random_letter(seed)
-  route = Route(strokes, Pace { pixels_per_second: 100.0 })
+  route = route_of(strokes, Pace { pixels_per_second: 100.0 })
   for index, moment in swept(shape, route) {
     expected = first_reach(strokes, index % shape.width, index / shape.width)
     if shape.ink[index] != 0 and expected is some((stroke, traveled)) {

@@ -2,6 +2,7 @@
 
 import ./pixel_set { PixelSet }
 import ./problem { Problem }
+import ./reach
 import ./route { Pace, Pencil, Route, Tick }
 import ./shape { Shape }
 import ./spread
@@ -36,7 +37,7 @@ pub fn Timeline.new(take shape: Shape, strokes: [Stroke], pace: Pace = Pace {}) 
   claim if succeeds { identical(result.shape, old shape) }
 
   stroke.check(strokes, shape)
-  route = Route(strokes, pace)
+  route = Route(reach.pieces(strokes, shape), pace)
   var untimed = PixelSet.of_ink(shape.ink), moments = List.filled(shape.ink.size, Tick(0))
   sweep.time_reached(shape, route, edit untimed, edit moments)
   spread.time_joined(shape, edit untimed, edit moments)

@@ -1,4 +1,4 @@
-import ./helpers { drawing, line, random_letter }
+import ./helpers { drawing, line, random_mixed_letter }
 
 // Draws each pixel as the number of its stroke.
 fn owners(timeline: Timeline) -> List<Text> {
@@ -42,7 +42,7 @@ test "bad strokes and a bad pace are refused" {
 test "each ink pixel is listed once, in order, for a moment when its stroke is being drawn" (
   seed: u64,
 ) {
-  (shape, strokes) = random_letter(seed)
+  (shape, strokes) = random_mixed_letter(seed)
   timeline =
     Timeline(shape, strokes, each(Pace {}, Pace { pixels_per_second: 1e9, lift: 1ms, dot: 0s }))
   var picture = List.filled(shape.ink.size, u8(0)), previous = Timing { stroke: 0, moment: 0s }

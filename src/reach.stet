@@ -1,0 +1,134 @@
+// Measures how far each stroke's ink extends from its center line.
+//
+// A reach that's too long is what makes a crossing sprout. And a crossing is just where it can't be
+// measured, since a look to the side runs on down the other stroke. So there it's taken from the
+// steady stretches before and after.
+
+import ./shape { Shape }
+import ./stroke { Point, Stroke }
+
+// A straight part of a stroke, with one reach.
+pub data Piece { from: Point, to: Point, reach: F64 }
+
+// The longest piece that gets one measurement, in pixels.
+const spacing = 2.0
+
+// Just over half a pixel's diagonal, so that a line reaches each pixel that it passes over.
+const least_reach = 0.75
+
+pub fn pieces(strokes: [Stroke], shape: Shape) -> List<List<Piece>> {
+  claim result.size == strokes.size
+
+  // A soft edge is taken to be where the ink is half as dark as it gets.
+  var darkest: u8 = 1
+  for ink in shape.ink { darkest = max(darkest, ink) }
+  gauge = Gauge { shape, threshold: darkest - darkest / 2 }
+
+  strokes.map(stroke => match stroke.reach {
+    some(reach) => cut(stroke.points, F64.infinity(), reach)
+    none => measured(stroke.points, gauge)
+  })
+}
+
+// Cuts a line at its points, and wherever else a piece would be too long. A dot is one piece with
+// no length, and no other line has such a piece.
+fn cut(points: [Point], longest: F64, reach: F64) -> List<Piece> {
+  var parts = List<Piece>(), from = points[0]
+  for next in points {
+    length = from.distance_to(next)
+    if length == 0.0 { continue }
+    count = (length / longest).ceil().to_int() else panic("points are checked to be near")
+    start = from
+    for i in 1..count {
+      to = start.toward(next, F64(i) / F64(count))
+      parts.push(Piece { from, to, reach })
+      from = to
+    }
+
+    parts.push(Piece { from, to: next, reach })
+    from = next
+  }
+
+  if parts.is_empty() { [Piece { from, to: from, reach }] } else { parts }
+}
+
+// The distance to the nearer edge, at some distance along a stroke.
+data Reading { along: F64, room: F64 }
+
+fn measured(points: [Point], gauge: Gauge) -> List<Piece> {
+  var parts = cut(points, spacing, least_reach), readings = List<Reading>(), traveled = 0.0
+  for piece in parts {
+    length = piece.from.distance_to(piece.to)
+    readings.push(Reading { along: traveled + length / 2.0, room: gauge.room_beside(piece) })
+    traveled += length
+  }
+
+  for i, reach in without_bulges(readings) { parts[i].reach = max(reach, least_reach) }
+  parts
+}
+
+// Caps each reading at the nearest steady ones. It takes the wider of the one before and the one
+// after, since the other may be at a tapered tip.
+fn without_bulges(readings: [Reading]) -> List<F64> {
+  steady = List.filled_by(readings.size, i => steady_room(readings, i))
+  var caps = List.filled(readings.size, 0.0), before = 0.0, after = 0.0
+  for i, room in steady {
+    before = room else before
+    caps[i] = before
+  }
+
+  for i, room in reverse steady {
+    after = room else after
+    caps[i] = min(readings[i].room, max(caps[i], after))
+  }
+
+  caps
+}
+
+// A reading is steady if the stroke doesn't get much narrower within that same distance of it. A
+// quarter allows for a pen that swells, but not for the edge of a stroke that crosses at more than
+// about 20 degrees. Returns the least room in that stretch.
+fn steady_room(readings: [Reading], at: Size) -> F64? {
+  Reading { along, room } = readings[at]
+  window = room + 2.0 * spacing
+  limit = 0.75 * room - 0.5  // The half is for an edge's jagged pixels.
+  var least = room
+  for other in reverse readings[..at] {
+    if along - other.along > window or least < limit { break }
+    least = min(least, other.room)
+  }
+
+  for other in readings[at..] {
+    if other.along - along > window or least < limit { break }
+    least = min(least, other.room)
+  }
+
+  if least < limit { none } else { least }
+}
+
+type Gauge { shape: read Shape, threshold: u8 }
+
+// It's the nearer edge that counts, since a stroke that joins from one side hides the other.
+fn Gauge.room_beside(self, piece: Piece) -> F64 {
+  Piece { from, to, .. } = piece
+  length = from.distance_to(to)
+  if length == 0.0 { return min(@room(from, 1.0, 0.0), @room(from, 0.0, 1.0)) }
+  @room(from.toward(to, 0.5), (from.y - to.y) / length, (to.x - from.x) / length)
+}
+
+// Looks both ways along a unit vector, half a pixel at a time, until it finds paper.
+fn Gauge.room(self, at: Point, dx: F64, dy: F64) -> F64 {
+  var distance = 0.0
+  while @is_ink(at.x + dx * distance, at.y + dy * distance)
+      and @is_ink(at.x - dx * distance, at.y - dy * distance) {
+    distance += 0.5
+  }
+
+  max(distance - 0.25, 0.0)
+}
+
+fn Gauge.is_ink(self, x: F64, y: F64) -> Bool {
+  (width, height) = (@shape.width, @shape.height)
+  if not (0.0 <= x < F64(width) and 0.0 <= y < F64(height)) { return false }
+  @shape.ink[y.to_int_clamped(0, height) * width + x.to_int_clamped(0, width)] >= @threshold
+}

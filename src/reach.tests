@@ -1,0 +1,134 @@
+// These tests build a letter from strokes whose true ink is known, and hide the widths from the
+// package.
+
+import ./helpers { drawing, line }
+import ./timeline { Timeline }
+
+// A straight stroke with round ends, whose half-width changes evenly from one end to the other.
+data Bar { from: Point, to: Point, first: F64, last: F64 }
+
+// How far a pixel's middle is outside the bar. It's negative inside.
+fn Bar.outside(self, x: Int, y: Int) -> F64 {
+  (px, py) = (F64(x) + 0.5 - @from.x, F64(y) + 0.5 - @from.y)
+  (dx, dy) = (@to.x - @from.x, @to.y - @from.y)
+  t = ((px * dx + py * dy) / (dx * dx + dy * dy)).clamp(0.0, 1.0)
+  (px - dx * t).hypot(py - dy * t) - (@first + (@last - @first) * t)
+}
+
+fn Bar.stroke(self) -> Stroke { Stroke { points: [@from, @to] } }
+
+const side = 100
+
+// A bar through the middle of the picture.
+fn through(degrees: Int, first: F64, last: F64) -> Bar {
+  angle = F64(degrees).to_radians()
+  (dx, dy) = (44.0 * angle.cos(), 44.0 * angle.sin())
+  Bar {
+    from: Point { x: 50.2 - dx, y: 49.9 - dy },
+    to: Point { x: 50.2 + dx, y: 49.9 + dy },
+    first,
+    last,
+  }
+}
+
+fn inked(bars: [Bar], darkest: F64 = 255.0) -> Shape {
+  Shape(side, side, List.filled_by(side * side, i => {
+    var outside = F64.infinity()
+    for bar in bars { outside = min(outside, bar.outside(i % side, i / side)) }
+    u8(((0.5 - outside).clamp(0.0, 1.0) * darkest).to_int_clamped(0, 255))
+  }))
+}
+
+// Looks at the frame when the pencil is on its way to the second stroke. Returns how far ink has
+// sprouted beyond the first bar, and the depth of the deepest notch in it.
+fn flaws(timeline: Timeline, first: Bar) -> (F64, F64) {
+  var sprout = 0.0, notch = 0.0
+  for dab in timeline.dabs {
+    (x, y) = (dab.index % side, dab.index / side)
+    if timeline.timing_at(x, y)?.stroke == 0 {
+      sprout = max(sprout, first.outside(x, y))
+    } else {
+      notch = max(notch, -first.outside(x, y))
+    }
+  }
+
+  (sprout, notch)
+}
+
+test "a crossing is clean at any angle, whichever stroke is thicker" {
+  set_time_limit(120s)
+  (radius, other_radius) = each((1.0, 1.0), (5.0, 5.0), (2.0, 9.0), (9.0, 2.0))
+  heading = each(0, 17, 45)
+  first = through(heading, radius, radius)
+  second = through(heading + each(20, 30, 45, 90, 120), other_radius, other_radius)
+  (sprout, notch) =
+    flaws(Timeline(inked([first, second]), [first.stroke(), second.stroke()]), first)
+  expect sprout <= 1.0 and notch <= 1.0
+}
+
+test "the reach follows a stroke that swells, however faint its ink" {
+  first = through(0, 1.0, 9.0)
+  x = each(25.0, 70.0)
+  second = Bar { from: Point { x, y: 10.0 }, to: Point { x, y: 90.0 }, first: 3.0, last: 3.0 }
+  shape = inked([first, second], each(255.0, 60.0))
+  (sprout, notch) = flaws(Timeline(shape, [first.stroke(), second.stroke()]), first)
+  expect sprout <= 1.0 and notch <= 1.5
+}
+
+test "a stroke that starts inside a later one, or is joined by it, sprouts nothing" {
+  whole = through(90, 5.0, 5.0)
+  half = Bar { ..through(each(0, 40), 3.0, 3.0), from: Point { x: 50.2, y: 49.9 } }
+  (first, second) = each((whole, half), (half, whole))
+  (sprout, notch) =
+    flaws(Timeline(inked([first, second]), [first.stroke(), second.stroke()]), first)
+  expect sprout <= 1.0 and notch <= 1.0
+}
+
+test "a line that overshoots its ink still claims a crossing near the tip" {
+  first = Bar {
+    from: Point { x: 50.0, y: 20.0 },
+    to: Point { x: 50.0, y: 90.0 },
+    first: 5.0,
+    last: 5.0,
+  }
+
+  second = Bar {
+    from: Point { x: 20.0, y: 26.0 },
+    to: Point { x: 80.0, y: 26.0 },
+    first: 3.0,
+    last: 3.0,
+  }
+
+  strokes = [line([(50.0, -5.0), (50.0, 104.0)]), second.stroke()]
+  (sprout, notch) = flaws(Timeline(inked([first, second]), strokes), first)
+  expect sprout <= 1.0 and notch <= 1.0
+}
+
+test "a loop doesn't sprout its own later pass" {
+  (first, last) = (through(0, 4.0, 4.0), through(each(-50, -90), 4.0, 4.0))
+  turn = Bar { ..first, from: first.to, to: last.to }
+  stroke = Stroke { points: [first.from, first.to, last.to, last.from] }
+  timeline = Timeline(inked([first, turn, last]), [stroke])
+
+  // The pencil goes down at 400 ms, so by 1100 ms it has drawn 70 pixels, and passed the crossing.
+  for dab in timeline.dabs {
+    (x, y) = (dab.index % side, dab.index / side)
+    if dab.due_ms <= 1100 {
+      expect first.outside(x, y) <= 1.0
+    } else if x < 70 {
+      expect first.outside(x, y) >= -1.0
+    }
+  }
+}
+
+test "a dot is measured, even if its point is repeated" {
+  shape = drawing([".###.", "#####", "#####", "#####", ".###."])
+  point = Point { x: 2.5, y: 2.5 }
+  expect pieces([Stroke { points: List.filled(each(1, 3), point) }], shape)
+    == [[Piece { from: point, to: point, reach: 2.25 }]]
+}
+
+test "a line over bare paper has the least reach" {
+  expect pieces([line([(0.0, 0.5), (3.0, 0.5)])], drawing(["..."]))[0].map(piece => piece.reach)
+    == [0.75, 0.75]
+}
