@@ -59,3 +59,40 @@ test "each ink pixel is listed once, in order, for a moment when its stroke is b
 
   expect picture == shape.ink
 }
+
+// The sweep's own tests give each reach. This one has measured reaches too, and numbers that round.
+test "no pixel waits for a later stroke or pass than one that reaches it" (seed: u64) {
+  (shape, strokes) = random_mixed_letter(seed)
+  timeline = Timeline(shape, strokes)
+  for dab in timeline.dabs {
+    (x, y) = (dab.index % shape.width, dab.index / shape.width)
+    middle = stroke.Point { x: F64(x) + 0.5, y: F64(y) + 0.5 }
+    for leg in timeline.route.legs {
+      for segment in leg.segments {
+        if middle.distance_to(segment.from.toward(segment.to, 0.5)) < segment.reach - 1e-9 {
+          expect F64(dab.due_ms) <= segment.end.ceil() and dab.due_ms <= leg.up
+        }
+      }
+    }
+  }
+}
+
+test "points that are nearly the same, and extreme reaches and speeds, are still played" {
+  tiny = each(0.0, 5e-324, 1e-160, 1e-15)
+  strokes = [
+    line([(0.0, 0.0), (tiny, tiny), (2.0, 2.0), (2.0, 2.0 + tiny)], each(none, 5e-324, 1e300)),
+  ]
+  pace = Pace { pixels_per_second: each(1e-6, F64.max_value()) }
+  timeline = Timeline(drawing(["##.", ".##", "..#"]), strokes, pace)
+  expect timeline.dabs.size == 5 and timeline.stray_count == 0
+  for dab in timeline.dabs {
+    pencil = timeline.pencil_at(Duration.from_ms(dab.due_ms))
+    expect pencil.is_down and 0.0 <= pencil.at.x <= 2.0 and 0.0 <= pencil.at.y <= 2.1
+  }
+}
+
+test "a blank shape, or one that no stroke touches, still has a lesson" {
+  strokes = [line([(-1.0, -1.0), (-1.0, 2.0)])]
+  expect Timeline(drawing([".."]), strokes).dabs.is_empty()
+  expect Timeline(drawing(["##"]), strokes).stray_count == 2
+}
