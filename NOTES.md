@@ -13,3 +13,15 @@
 5. Seeking to a moment shows the same picture as playing up to it.
 6. Playing paints only the pixels that have just come due, each of them once.
 7. No ink appears while the pencil is lifted.
+
+## Other rules
+- A lesson begins and ends with a lift, so its first frame is blank and its last is held for a moment.
+- While it's lifted between strokes, the pencil glides straight from the end of one to the start of the next.
+- Moments are rounded up to whole milliseconds, and a pace's `lift` and `dot` are rounded down. A lift has to be at least 1 ms.
+- A pixel is within reach if its middle is, including exactly at the limit. It appears all at once, at its full amount of ink.
+- A measured reach ends where the ink is half as dark as the shape's darkest, and is at least 0.75 pixels.
+- Ink that's out of reach, and equally near two strokes through the ink, waits for the later one.
+- Playing or seeking past either end of the lesson stops at that end.
+- A letter needs at least one stroke, even if its shape is blank. A stroke that adds no ink is still drawn by the pencil.
+- A point may be off the picture by up to the picture's longer side. One that's farther is refused, as being in the wrong units.
+- A shape has at most 2^32 pixels, and a lesson lasts at most 2^32 - 1 ms (49 days), since both are kept in 32 bits.

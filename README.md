@@ -1,3 +1,81 @@
 # letters
 
-Gives every pixel of a letter a time from its pen paths, so that a handwriting lesson can reveal the strokes cleanly through loops and crossings.
+Gives every pixel of a letter a time from its pen paths, so that a handwriting lesson can reveal the strokes cleanly through loops and crossings. A lesson needs only a letter's picture and the teacher's center lines, so there's no video to send.
+
+## Using it
+
+Add this folder to your project with `stet add DIR school/letters`.
+
+```stet
+import school/letters { Player, Point, Shape, Stroke, Timeline }
+
+fn main() {
+  // A plus sign. Each pixel is a byte of ink, from 0 for paper to 255.
+  rows = ["..#..", "..#..", "#####", "..#..", "..#.."]
+  shape = Shape(5, 5, rows.join("").bytes.map(cell => if cell == '#' { 255 } else { 0 }))
+
+  // The center lines, in the order that they're written. The first pixel's middle is (0.5, 0.5).
+  down = Stroke { points: [Point { x: 2.5, y: 0.0 }, Point { x: 2.5, y: 5.0 }] }
+  across = Stroke { points: [Point { x: 0.0, y: 2.5 }, Point { x: 5.0, y: 2.5 }] }
+
+  var player = Player(Timeline(shape, [down, across]))
+  while not player.is_finished() {
+    player.advance(20ms)
+    for dab in player.painted() {
+      Console.print("{player.now}: paint ({dab.index % 5}, {dab.index / 5}) with {dab.ink}")
+    }
+  }
+}
+```
+
+| Call | What it does |
+|-|-|
+| `Shape(width, height, ink)` | Makes a filled letter from its pixels, row by row from the top left. |
+| `Stroke { points, reach }` | A center line, or a dot if it has one point. Leave out `reach`, and it's measured from the ink. |
+| `Pace { pixels_per_second, lift, dot }` | The pencil's speed (100), its pause in the air (400ms), and its least time on the paper (150ms). |
+| `Timeline(shape, strokes, pace)` | Times every ink pixel. `pace` is optional. Like `Shape`, it fails with a `Problem` that says what's wrong. |
+| `timeline.timing_at(x, y)` | A pixel's stroke and moment, or none for paper. |
+| `timeline.dabs`, `.duration()` | The sorted list of ink pixels, and the lesson's length. |
+| `timeline.stray_count` | How many ink pixels no stroke leads to. More than a few means that a stroke is missing. |
+| `player.advance(elapsed)`, `.seek(moment)` | Plays on, or jumps either way. `elapsed` can't be negative. |
+| `player.picture` | The current frame, laid out like the shape's ink. |
+| `player.painted()`, `.erased()` | What the latest of those calls changed, for a canvas of your own. Read them after each call. |
+| `player.pencil()` | Where to draw the pencil dot over the picture, whether it's down, and its stroke. |
+
+To watch a word being written in your terminal, build the demo with `stet build demo/main.stet -o tmp/demo`, and run `tmp/demo`.
+
+## How it works
+
+1. Each stroke's reach is measured every two pixels, as the distance to its nearer edge. At a crossing it's taken from the stretches before and after.
+2. A round tip of that size runs along the strokes in order. A pixel's moment is when the tip first touches it.
+3. Ink that's out of reach, such as a serif or a soft edge, takes its moment from the ink that it's joined to.
+4. The pixels are sorted by moment, so a frame costs one binary search and the pixels that change.
+
+Crossings are cleanest when the lines follow the middle of the ink. A line that's off center leaves a notch in its stroke until the later one fills it. A thin stroke that crosses a much thicker one at under 20 degrees can bulge there. For either, give that stroke a `reach`.
+
+bench/main.stet times a looped letter whose side is its argument. On one core:
+
+| Picture | Ink pixels | Making the timeline | Playing all 305 frames |
+|-|-|-|-|
+| 256 × 256 | 20,000 | 1 ms | 0.03 ms |
+| 1024 × 1024 | 309,000 | 14 ms | 1 ms |
+| 16384 × 16384 | 78 million | 4 to 6 s, and 2.6 GB | 55 ms |
+
+## What's proved
+
+For every letter that's accepted, and every call that returns:
+
+- The first frame is blank, and the last frame is exactly the shape that you gave.
+- Playing forward never removes or changes ink.
+- Seeking to a moment gives the same picture as playing up to it, however the time is cut into frames.
+- The picture has just the pixels whose moments have come. `painted()` has just those that came due in the latest step, and `erased()` just those that it went back past.
+- Every ink pixel's moment is between some stroke's pen-down and pen-up times, and no two strokes overlap in time.
+
+## What's only tested
+
+- Which stroke and moment a pixel gets. That the earlier stroke, or the earlier pass of a loop, wins is tested against a plain version on random letters. So is the timing of ink that's out of reach.
+- That crossings don't sprout. Centered strokes of several widths, crossing at 20 to 120 degrees, are clean to within a pixel.
+- That the list has no pixel twice, and that `timing_at` and the pencil agree with it.
+- The pencil's position and pace, and which strokes and paces are refused.
+
+Indexes and arithmetic that the compiler can't prove safe are checked at run time.

@@ -10,15 +10,19 @@ import ./src/shape
 import ./src/stroke
 import ./src/timeline
 
-pub type Side = shape.Side
-
-pub type Problem = problem.Problem
+// What goes in.
 pub type Shape = shape.Shape
+pub type Side = shape.Side
 pub type Point = stroke.Point
 pub type Stroke = stroke.Stroke
 pub type Pace = route.Pace
-pub type Pencil = route.Pencil
+pub type Problem = problem.Problem
+
+// A stroke and a moment for each ink pixel.
 pub type Timeline = timeline.Timeline
 pub type Timing = timeline.Timing
 pub type Dab = timeline.Dab
+
+// Playback.
 pub type Player = player.Player
+pub type Pencil = route.Pencil
