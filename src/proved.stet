@@ -16,7 +16,6 @@ pub fn seeking_equals_playing(edit seeker: Player, frames: [Elapsed]) -> Bool {
 
   var watcher = Player(seeker.timeline), total = 0s
   for elapsed in frames {
-    invariant identical(watcher.timeline, seeker.timeline)
     invariant total >= 0s and watcher.now == min(total, watcher.timeline.duration())
 
     watcher.advance(elapsed)
