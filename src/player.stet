@@ -1,7 +1,7 @@
 // Plays a timeline. A step touches only the pixels that change.
 
 import ./route { Pencil }
-import ./timeline { Dab, Timeline }
+import ./timeline { Dab, Timeline, has_no_pixel_twice }
 
 pub type Player {
   pub readonly timeline: Timeline,
@@ -79,14 +79,14 @@ fn erase(dabs: [Dab], edit picture: [u8]) {
 
 // The dabs that the latest `advance` or `seek` painted, for a caller with a canvas of its own.
 pub fn Player.painted(self) -> [Dab] {
-  claim are_between(result, @timeline.dabs, @previous, @now)
+  claim are_between(result, @timeline.dabs, @previous, @now) and has_no_pixel_twice(result)
 
   @timeline.dabs[min(@due_previously, @due_now)..@due_now]
 }
 
 // The dabs that it erased. Only a seek backward erases any.
 pub fn Player.erased(self) -> [Dab] {
-  claim are_between(result, @timeline.dabs, @now, @previous)
+  claim are_between(result, @timeline.dabs, @now, @previous) and has_no_pixel_twice(result)
 
   @timeline.dabs[@due_now..max(@due_previously, @due_now)]
 }

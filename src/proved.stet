@@ -34,3 +34,37 @@ pub fn last_frame(shape: Shape, strokes: [Stroke], pace: Pace) -> List<u8> fails
   player.advance(player.timeline.duration())
   player.picture
 }
+
+// However a whole lesson is cut into frames, this counts how often a caller is told to paint one
+// pixel. That's once if it has ink, and never if it's paper.
+pub fn times_painted(timeline: Timeline, frames: [Elapsed], index: Size) -> Int {
+  require index < timeline.shape.ink.size
+
+  claim result == Int(timeline.shape.ink[index] != 0)
+
+  var player = Player(timeline), count = 0
+  for elapsed in frames {
+    invariant count == Int(player.picture[index] != 0)
+
+    count += times_painted_in(elapsed, edit player, index)
+  }
+
+  count + times_painted_in(timeline.duration(), edit player, index)
+}
+
+fn times_painted_in(elapsed: Elapsed, edit player: Player, index: Size) -> Int {
+  require index < player.picture.size
+
+  claim result == Int(player.picture[index] != 0) - Int((old player).picture[index] != 0)
+
+  player.advance(elapsed)
+  painted = player.painted()
+  var count = 0
+  for at, dab in painted {
+    invariant count == Int(painted[..at].any(earlier => earlier.index == index))
+
+    if dab.index == index { count += 1 }
+  }
+
+  count
+}

@@ -28,7 +28,7 @@ pub type Timeline {
 }
   claim @moments.size == @shape.ink.size
   claim every i, ink in @shape.ink { ink == 0 or @route.is_down(@moments[i]) }
-  claim lists_the_ink(@dabs, @shape.ink, @moments)
+  claim lists_the_ink(@dabs, @shape.ink, @moments) and has_no_pixel_twice(@dabs)
   claim @dabs.sorted((a, b) => a.due_ms < b.due_ms)
 
 // The strokes are in the order that they're written.
@@ -63,7 +63,7 @@ fn time_strays(ink: [u8], last: Tick, edit moments: [Tick]) -> Size {
 fn sorted_dabs(ink: [u8], moments: [Tick]) -> List<Dab> {
   require moments.size == ink.size
 
-  claim lists_the_ink(result, ink, moments)
+  claim lists_the_ink(result, ink, moments) and has_no_pixel_twice(result)
   claim result.sorted((a, b) => a.due_ms < b.due_ms)
 
   var dabs = List<Dab>()
@@ -106,4 +106,10 @@ spec fn lists_the_ink(dabs: [Dab], ink: [u8], moments: [Tick]) -> Bool {
     and every i in 0..ink.size {
       ink[i] == 0 or any dab in dabs { dab.index == i }
     }
+}
+
+pub spec fn has_no_pixel_twice(dabs: [Dab]) -> Bool {
+  every j in 0..dabs.size {
+    every i in 0..j { dabs[i].index != dabs[j].index }
+  }
 }
