@@ -68,3 +68,33 @@ fn times_painted_in(elapsed: Elapsed, edit player: Player, index: Size) -> Int {
 
   count
 }
+
+// A pixel appears at just the moment that `timing_at` gives, and the pencil is then down, on the
+// stroke that it names.
+pub fn appears_while_its_stroke_is_drawn(edit player: Player, x: Int, y: Int) -> Bool {
+  claim result
+
+  timing = player.timeline.timing_at(x, y) else return true
+  index = y * player.timeline.shape.width + x
+  player.seek(timing.moment - 1us)
+  was_blank = player.picture[index] == 0
+  player.advance(1us)
+  pencil = player.pencil()
+  was_blank and player.picture[index] != 0 and pencil.is_down and pencil.stroke == timing.stroke
+}
+
+// If the pencil is in the air all through a step, that step paints nothing.
+pub fn a_lift_paints_nothing(edit player: Player, elapsed: Elapsed) {
+  spec is_lifted = every moment: Duration {
+    if old player.now < moment <= old player.now + elapsed {
+      not (old player).timeline.pencil_at(moment).is_down
+    }
+  }
+
+  claim if is_lifted {
+    player.painted().is_empty() and player.picture == old player.picture
+  }
+
+  player.advance(elapsed)
+  prove every dab in player.painted() { player.timeline.pencil_at(dab.due_ms * 1ms).is_down }
+}

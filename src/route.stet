@@ -29,7 +29,9 @@ pub data Leg { down: Tick, up: Tick, segments: List<Segment> } where not segment
 pub type Route { pub readonly legs: List<Leg>, pub readonly end: Tick }
   claim not @legs.is_empty()
   claim every leg in @legs { 0 < leg.down <= leg.up < @end }
-  claim every i in 1..@legs.size { @legs[i - 1].up < @legs[i].down }
+  claim every later in 0..@legs.size {
+    every earlier in 0..later { @legs[earlier].up < @legs[later].down }
+  }
 
 // Each stroke has to have at least one piece.
 pub fn Route.new(strokes: [List<Piece>], pace: Pace) -> Route fails Problem {
@@ -70,16 +72,23 @@ fn time_segments(pieces: [Piece], down: Tick, pixels_per_second: F64) -> List<Se
 // Returns the stroke that's being drawn, or else the next, or else the last.
 pub fn Route.stroke_at(self, moment: Duration) -> Int {
   claim 0 <= result < @legs.size
+  claim every i, leg in @legs {
+    if leg.spans(moment) { result == i }
+  }
 
   min(@legs.partition_point(leg => Duration.from_ms(leg.up) < moment), @legs.size - 1)
 }
 
 pub fn Route.pencil_at(self, moment: Duration) -> Pencil {
+  claim result.stroke == @stroke_at(moment)
+  claim result.is_down == any leg in @legs { leg.spans(moment) }
+
   stroke = @stroke_at(moment)
   leg = @legs[stroke]
   now = F64(moment.micros()) / 1000.0
-  if now >= F64(leg.down) or stroke == 0 {
-    return Pencil { at: leg.point_at(now), is_down: F64(leg.down) <= now <= F64(leg.up), stroke }
+  (down, up) = (Duration.from_ms(leg.down), Duration.from_ms(leg.up))
+  if moment >= down or stroke == 0 {
+    return Pencil { at: leg.point_at(now), is_down: down <= moment <= up, stroke }
   }
 
   // Between strokes, it glides from the end of one to the start of the next.
@@ -99,3 +108,5 @@ fn Leg.point_at(self, now: F64) -> Point {
 pub spec fn Route.is_down(self, tick: Int) -> Bool {
   any leg in @legs { leg.down <= tick <= leg.up }
 }
+
+pub spec fn Leg.spans(self, moment: Duration) -> Bool { @down * 1ms <= moment <= @up * 1ms }

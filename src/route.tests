@@ -60,3 +60,8 @@ test "a lesson that's too long for its clock is refused" {
 
   expect route_of([line([(0.0, 0.0), (9.0, 0.0)], 1.0)], pace) fails :too_long
 }
+
+test "the pencil is down from the first microsecond of a stroke to its last" {
+  expect not pencil(399_999us).2 and pencil(400ms).2
+  expect pencil(1100ms).2 and not pencil(1_100_001us).2
+}

@@ -82,6 +82,20 @@ pub fn Timeline.duration(self) -> Duration { Duration.from_ms(@route.end) }
 
 // Returns none for bare paper, or for a place outside the picture.
 pub fn Timeline.timing_at(self, x: Int, y: Int) -> Timing? {
+  spec place = y * @shape.width + x
+  spec is_inside = 0 <= x < @shape.width and 0 <= y < @shape.height
+
+  claim (result is not none) == (is_inside and @shape.ink[place] != 0)
+  claim if result is some(timing) {
+    every dab in @dabs {
+      if dab.index == place { timing.moment == dab.due_ms * 1ms }
+    }
+  }
+
+  claim if result is some(timing) {
+    @pencil_at(timing.moment).is_down and @pencil_at(timing.moment).stroke == timing.stroke
+  }
+
   if not (0 <= x < @shape.width and 0 <= y < @shape.height) { return none }
   index = y * @shape.width + x
   if @shape.ink[index] == 0 { return none }
