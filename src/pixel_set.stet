@@ -4,40 +4,73 @@ pub type PixelSet { words: List<u64> }
 
 // Returns the pixels that have any ink.
 pub fn PixelSet.of_ink(ink: [u8]) -> PixelSet {
+  claim every i in 0..ink.size { result.holds(i) == (ink[i] != 0) }
+
   var words = List<u64>()
   words.reserve(ink.size.ceil_div(64))
-  for chunk in ink.chunks(64) {
-    var word: u64 = 0
-    for bit, amount in chunk { word |= u64(Int(amount != 0)) << bit }
-    words.push(word)
+  for at in 0..ink.size.ceil_div(64) {
+    invariant words.size == at
+    invariant every i in 0..min(64 * at, ink.size) {
+      has_bit(words[i / 64], i % 64) == (ink[i] != 0)
+    }
+
+    words.push(inked_bits(ink[64 * at..min(64 * at + 64, ink.size)]))
   }
 
   PixelSet { words }
 }
 
-pub fn PixelSet.has(self, index: Size) -> Bool { (@words[index >> 6] >> (index & 63)) & 1 == 1 }
+inline fn inked_bits(chunk: [u8]) -> u64 {
+  require chunk.size <= 64
+
+  claim every bit in 0..64 {
+    has_bit(result, bit) == (bit < chunk.size and chunk[bit] != 0)
+  }
+
+  var word: u64 = 0
+  for bit, amount in chunk {
+    invariant every k in 0..64 { has_bit(word, k) == (k < bit and chunk[k] != 0) }
+
+    word |= u64(Int(amount != 0)) << bit
+  }
+
+  word
+}
+
+pub fn PixelSet.has(self, index: Size) -> Bool {
+  claim result == @holds(index)
+
+  (@words[index >> 6] >> (index & 63)) & 1 == 1
+}
 
 // Returns whether it was a member.
 pub fn PixelSet.remove(edit self, index: Size) -> Bool {
+  claim result == (old self).holds(index)
+  claim every i: Size { @holds(i) == (i != index and (old self).holds(i)) }
+
   if not @has(index) { return false }
   @words[index >> 6] ^= u64(1) << (index & 63)
   true
 }
 
-// Calls `matches` once for each member in first..end, in order, and removes those that it accepts.
-pub inline fn PixelSet.remove_where(edit self, first: Size, end: Size, matches: fn(Size) -> Bool) {
-  if first >= end { return }
-  (first_word, last_word) = (first >> 6, (end - 1) >> 6)
-  for at in first_word..=last_word {
-    var bits = @words[at], removed: u64 = 0
-    if at == first_word { bits &= u64.max_value() <<% (first & 63) }
-    if at == last_word { bits &= u64.max_value() >> (63 - ((end - 1) & 63)) }
-    while bits != 0 {
-      bit = bits.trailing_zeros()
-      if matches(at * 64 + bit) { removed |= u64(1) << bit }
-      bits &= bits - 1
-    }
+// Returns the first member in from..end, or `end` if there's none.
+pub inline fn PixelSet.first_in(self, from: Size, end: Size) -> Size {
+  claim result == end or from <= result < end and @holds(result)
+  claim every i in from..result { not @holds(i) }
 
-    @words[at] ^= removed
+  var at = from
+  while at < end {
+    invariant from <= at and every i in from..at { not @holds(i) }
+
+    bits = @words[at >> 6] >> (at & 63)
+    if bits != 0 { return min(at + bits.trailing_zeros(), end) }
+    prove every bit in at % 64..64 { not has_bit(@words[at / 64], bit) }
+    at += 64 - (at & 63)
   }
+
+  end
+}
+
+pub spec fn PixelSet.holds(self, index: Int) -> Bool {
+  0 <= index < 64 * @words.size and has_bit(@words[index / 64], index % 64)
 }

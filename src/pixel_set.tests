@@ -1,17 +1,19 @@
-test "remove_where offers just the members in its range, and removes just those accepted" (
+test "first_in finds just the members in its range, while some of them are removed" (
   pattern: [Bool; 7],
   first: u8,
   end: u8,
 ) {
   ink = List.filled_by(255, i => if pattern[i % 7] { u8(i + 1) } else { 0 })
-  var pixels = PixelSet.of_ink(ink), offered = List<Int>()
-  pixels.remove_where(first, end, index => {
-    offered.push(index)
-    index % 3 == 0
-  })
+  var pixels = PixelSet.of_ink(ink), found = List<Int>()
+  var index = pixels.first_in(first, end)
+  while index != end {
+    found.push(index)
+    if index % 3 == 0 { expect pixels.remove(index) and not pixels.remove(index) }
+    index = pixels.first_in(index + 1, end)
+  }
 
-  expect offered == List.filled_by(255, i => i).filter(i => ink[i] != 0 and first <= i < end)
+  expect found == List.filled_by(255, i => i).filter(i => ink[i] != 0 and first <= i < end)
   for i in 0..255 {
-    expect pixels.has(i) == (ink[i] != 0 and not (offered.has(i) and i % 3 == 0))
+    expect pixels.has(i) == (ink[i] != 0 and not (found.has(i) and i % 3 == 0))
   }
 }

@@ -24,12 +24,13 @@ inline fn spread(shape: Shape, steps: Steps, edit untimed: PixelSet, edit moment
   claim every moment in moments { moment == 0 or (old moments).has(moment) }
 
   var ring = List<u32>(), next_ring = List<u32>(), found = List<Tick>()
-  untimed.remove_where(0, shape.ink.size, index => {
+  var at = untimed.first_in(0, shape.ink.size)
+  while at < shape.ink.size {
     var is_joined = false
-    each_around(shape, steps, index, near => if moments[near] != 0 { is_joined = true })
-    if is_joined { ring.push(u32(index)) }
-    is_joined
-  })
+    each_around(shape, steps, at, near => if moments[near] != 0 { is_joined = true })
+    if is_joined and untimed.remove(at) { ring.push(u32(at)) }
+    at = untimed.first_in(at + 1, shape.ink.size)
+  }
 
   while not ring.is_empty() {
     // The whole ring is read before any of it is written, or moments would run along it.

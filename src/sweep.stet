@@ -21,23 +21,31 @@ pub fn time_reached(shape: Shape, route: Route, edit untimed: PixelSet, edit mom
 fn sweep(shape: Shape, leg: Leg, segment: Segment, edit untimed: PixelSet, edit moments: [Tick]) {
   claim every i, moment in moments { moment == (old moments)[i] or leg.down <= moment <= leg.up }
 
-  Segment { from, to, reach, start, end } = segment
+  Segment { from, to, reach, .. } = segment
   (top, bottom) = pixels_between(min(from.y, to.y) - reach, max(from.y, to.y) + reach, shape.height)
   for y in top..bottom {
     (left, right) = row_bounds(segment, F64(y) + 0.5)
     (first, last) = pixels_between(left, right, shape.width)
     row = y * shape.width
-    untimed.remove_where(row + first, row + last, index => {
-      middle = Point { x: F64(index - row) + 0.5, y: F64(y) + 0.5 }
-      fraction = first_touch(segment, middle) else return false
+    var index = untimed.first_in(row + first, row + last)
+    while index < row + last {
+      if moment_of_touch(leg, segment, index - row, y) is some(moment) {
+        moments[index] = moment
+        _ = untimed.remove(index)
+      }
 
-      // Rounding up keeps the ink from running ahead of the pencil. The clamp keeps a rounding
-      // error from moving a pixel into a lift.
-      moment = (start + (end - start) * fraction).ceil()
-      moments[index] = Tick(moment.to_int_clamped(leg.down, leg.up))
-      true
-    })
+      index = untimed.first_in(index + 1, row + last)
+    }
   }
+}
+
+inline fn moment_of_touch(leg: Leg, segment: Segment, x: Int, y: Int) -> Tick? {
+  fraction = try first_touch(segment, Point { x: F64(x) + 0.5, y: F64(y) + 0.5 })
+
+  // Rounding up keeps the ink from running ahead of the pencil. The clamp keeps a rounding error
+  // from moving a pixel into a lift.
+  moment = (segment.start + (segment.end - segment.start) * fraction).ceil()
+  Tick(moment.to_int_clamped(leg.down, leg.up))
 }
 
 // Returns how far along the segment the tip is when it first covers the point, from 0 to 1.
