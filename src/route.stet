@@ -23,7 +23,8 @@ pub data Pencil { at: Point, is_down: Bool, stroke: Int }
 pub data Segment { from: Point, to: Point, reach: F64, start: F64, end: F64 }
 
 // One stroke's part of the route. The pencil is on the paper from `down` to `up`, including both.
-pub data Leg { down: Tick, up: Tick, segments: List<Segment> } where not segments.is_empty()
+pub data Leg { down: Tick, up: Tick, segments: List<Segment> }
+  where down <= up and not segments.is_empty()
 
 // No two legs share a tick, so a pixel's moment also says which stroke it belongs to.
 pub type Route { pub readonly legs: List<Leg>, pub readonly end: Tick }

@@ -11,6 +11,9 @@ import ./shape { Shape }
 // that has no moment has to be 0 in `moments`.
 pub fn time_joined(shape: Shape, edit untimed: PixelSet, edit moments: [Tick]) {
   claim every moment in moments { moment == 0 or (old moments).has(moment) }
+  claim every i, moment in moments {
+    (old untimed).holds(i) or moment == (old moments)[i] and not untimed.holds(i)
+  }
 
   // Corners come last. A step across one is long enough to jump from a stroke's edge to the soft
   // edge of a later stroke that crosses it.
@@ -22,10 +25,19 @@ type Steps = sides | sides_and_corners
 
 inline fn spread(shape: Shape, steps: Steps, edit untimed: PixelSet, edit moments: [Tick]) {
   claim every moment in moments { moment == 0 or (old moments).has(moment) }
+  claim every i, moment in moments {
+    (old untimed).holds(i) or moment == (old moments)[i] and not untimed.holds(i)
+  }
 
   var ring = List<u32>(), next_ring = List<u32>(), found = List<Tick>()
   var at = untimed.first_in(0, shape.ink.size)
   while at < shape.ink.size {
+    invariant every i: Size {
+      if untimed.holds(i) { (old untimed).holds(i) }
+    }
+
+    invariant every pixel in ring { (old untimed).holds(pixel) }
+
     var is_joined = false
     each_around(shape, steps, at, near => if moments[near] != 0 { is_joined = true })
     if is_joined and untimed.remove(at) { ring.push(u32(at)) }
@@ -33,10 +45,33 @@ inline fn spread(shape: Shape, steps: Steps, edit untimed: PixelSet, edit moment
   }
 
   while not ring.is_empty() {
+    invariant every moment in moments { moment == 0 or (old moments).has(moment) }
+    invariant every i: Size {
+      if untimed.holds(i) { (old untimed).holds(i) }
+    }
+
+    invariant every pixel in ring + next_ring { (old untimed).holds(pixel) }
+    invariant every i, moment in moments { (old untimed).holds(i) or moment == (old moments)[i] }
+
     // The whole ring is read before any of it is written, or moments would run along it.
     found.clear()
-    for index in ring { found.push(latest_around(shape, moments, index)) }
+    for index in ring {
+      invariant every moment in found { moment == 0 or (old moments).has(moment) }
+
+      found.push(latest_around(shape, moments, index))
+    }
+
     for i, index in ring {
+      invariant every moment in moments { moment == 0 or (old moments).has(moment) }
+      invariant every pixel: Size {
+        if untimed.holds(pixel) { (old untimed).holds(pixel) }
+      }
+
+      invariant every pixel in next_ring { (old untimed).holds(pixel) }
+      invariant every pixel, moment in moments {
+        (old untimed).holds(pixel) or moment == (old moments)[pixel]
+      }
+
       moments[index] = found[i]
       each_around(shape, steps, index, near => if untimed.remove(near) {
         next_ring.push(u32(near))

@@ -11,35 +11,114 @@ import ./stroke { Point }
 
 // Sets the moment of each pixel in `untimed` that's within reach of the route, and removes it.
 pub fn time_reached(shape: Shape, route: Route, edit untimed: PixelSet, edit moments: [Tick]) {
-  claim every i, moment in moments { moment == (old moments)[i] or route.is_down(moment) }
+  require moments.size == shape.ink.size
 
-  for leg in route.legs {
-    for segment in leg.segments { sweep(shape, leg, segment, edit untimed, edit moments) }
+  claim is_swept(
+    old untimed,
+    old moments,
+    untimed,
+    moments,
+    i => first_in_route(shape, route, route.legs.size, i),
+  )
+
+  for count, leg in route.legs {
+    invariant is_swept(
+      old untimed,
+      old moments,
+      untimed,
+      moments,
+      i => first_in_route(shape, route, count, i),
+    )
+
+    sweep_leg(shape, leg, edit untimed, edit moments)
+  }
+}
+
+fn sweep_leg(shape: Shape, leg: Leg, edit untimed: PixelSet, edit moments: [Tick]) {
+  require moments.size == shape.ink.size
+
+  claim is_swept(
+    old untimed,
+    old moments,
+    untimed,
+    moments,
+    i => first_in_leg(shape, leg, leg.segments.size, i),
+  )
+
+  for count, segment in leg.segments {
+    invariant is_swept(
+      old untimed,
+      old moments,
+      untimed,
+      moments,
+      i => first_in_leg(shape, leg, count, i),
+    )
+
+    sweep(shape, leg, segment, edit untimed, edit moments)
   }
 }
 
 fn sweep(shape: Shape, leg: Leg, segment: Segment, edit untimed: PixelSet, edit moments: [Tick]) {
-  claim every i, moment in moments { moment == (old moments)[i] or leg.down <= moment <= leg.up }
+  require moments.size == shape.ink.size
 
-  Segment { from, to, reach, .. } = segment
-  (top, bottom) = pixels_between(min(from.y, to.y) - reach, max(from.y, to.y) + reach, shape.height)
+  claim is_swept(old untimed, old moments, untimed, moments, i => touch(shape, leg, segment, i))
+
+  (top, bottom) = rows_near(shape, segment)
   for y in top..bottom {
-    (left, right) = row_bounds(segment, F64(y) + 0.5)
-    (first, last) = pixels_between(left, right, shape.width)
-    row = y * shape.width
-    var index = untimed.first_in(row + first, row + last)
-    while index < row + last {
-      if moment_of_touch(leg, segment, index - row, y) is some(moment) {
-        moments[index] = moment
-        _ = untimed.remove(index)
-      }
+    invariant is_swept(old untimed, old moments, untimed, moments, i => if i / shape.width < y {
+      touch(shape, leg, segment, i)
+    } else {
+      none
+    })
 
-      index = untimed.first_in(index + 1, row + last)
-    }
+    sweep_row(shape, leg, segment, y, edit untimed, edit moments)
   }
 }
 
+inline fn sweep_row(
+  shape: Shape,
+  leg: Leg,
+  segment: Segment,
+  y: Size,
+  edit untimed: PixelSet,
+  edit moments: [Tick],
+) {
+  require moments.size == shape.ink.size, y < shape.height
+
+  claim is_swept(old untimed, old moments, untimed, moments, i => if i / shape.width == y {
+    touch_in_row(shape, leg, segment, i % shape.width, y)
+  } else {
+    none
+  })
+
+  (first, end) = columns_near(shape, segment, y)
+  row = y * shape.width
+  var index = untimed.first_in(row + first, row + end)
+  while index < row + end {
+    invariant index == row + end or row + first <= index < row + end and untimed.holds(index)
+    invariant is_swept(
+      old untimed,
+      old moments,
+      untimed,
+      moments,
+      i => if row + first <= i < index { moment_of_touch(leg, segment, i - row, y) } else { none },
+    )
+
+    if moment_of_touch(leg, segment, index - row, y) is some(moment) {
+      moments[index] = moment
+      _ = untimed.remove(index)
+    }
+
+    index = untimed.first_in(index + 1, row + end)
+  }
+
+  prove every i in 0..moments.size { (i / shape.width == y) == (row <= i < row + shape.width) }
+  prove every i in row..row + shape.width { i % shape.width == i - row }
+}
+
 inline fn moment_of_touch(leg: Leg, segment: Segment, x: Int, y: Int) -> Tick? {
+  claim if result is some(moment) { leg.down <= moment <= leg.up }
+
   fraction = try first_touch(segment, Point { x: F64(x) + 0.5, y: F64(y) + 0.5 })
 
   // Rounding up keeps the ink from running ahead of the pencil. The clamp keeps a rounding error
@@ -70,6 +149,19 @@ fn first_touch(segment: Segment, point: Point) -> F64? {
   (along - lead_squared.sqrt()) / length_squared
 }
 
+// The ranges of rows, and of columns in a row, that a sweep looks at.
+fn rows_near(shape: Shape, segment: Segment) -> (Size, Size) {
+  Segment { from, to, reach, .. } = segment
+  pixels_between(min(from.y, to.y) - reach, max(from.y, to.y) + reach, shape.height)
+}
+
+fn columns_near(shape: Shape, segment: Segment, y: Int) -> (Size, Size) {
+  claim result.0 <= shape.width and result.1 <= shape.width
+
+  (left, right) = row_bounds(segment, F64(y) + 0.5)
+  pixels_between(left, right, shape.width)
+}
+
 // Returns a left and a right limit for what the segment reaches at the height y. They're tight for
 // a short segment, and at most a reach too wide for a long one.
 fn row_bounds(segment: Segment, y: F64) -> (F64, F64) {
@@ -92,4 +184,82 @@ fn row_bounds(segment: Segment, y: F64) -> (F64, F64) {
 fn pixels_between(low: F64, high: F64, size: Size) -> (Size, Size) {
   slack = 1.0 / 64.0
   ((low + 0.5 - slack).to_int_clamped(0, size), (high + 0.5 + slack).to_int_clamped(0, size))
+}
+
+// When a segment's tip first covers a pixel, if it does. This is what "within reach" means in the
+// claims. That it agrees with plain geometry is left to the tests.
+pub spec fn touch(shape: Shape, leg: Leg, segment: Segment, index: Int) -> Tick? {
+  opaque
+
+  claim if result is some(moment) { leg.down <= moment <= leg.up }
+
+  if not 0 <= index < shape.ink.size { return none }
+  (x, y) = (index % shape.width, index / shape.width)
+  (top, bottom) = rows_near(shape, segment)
+  if top <= y < bottom { touch_in_row(shape, leg, segment, x, y) } else { none }
+}
+
+spec fn touch_in_row(shape: Shape, leg: Leg, segment: Segment, x: Size, y: Size) -> Tick? {
+  (first, end) = columns_near(shape, segment, y)
+  if first <= x < end { moment_of_touch(leg, segment, x, y) } else { none }
+}
+
+// The touch of the first segment to have one, among a leg's first `count`.
+pub spec fn first_in_leg(shape: Shape, leg: Leg, count: Int, index: Int) -> Tick? {
+  claim if result is some(moment) { leg.down <= moment <= leg.up }
+  claim if count <= leg.segments.size {
+    (result is none) == every j in 0..count { touch(shape, leg, leg.segments[j], index) is none }
+  }
+
+  claim if count <= leg.segments.size {
+    every j in 0..count {
+      if touch(shape, leg, leg.segments[j], index) is some(moment)
+          and every i in 0..j { touch(shape, leg, leg.segments[i], index) is none } {
+        result == moment
+      }
+    }
+  }
+
+  if not 0 < count <= leg.segments.size { return none }
+  first_in_leg(shape, leg, count - 1, index) else touch(shape, leg, leg.segments[count - 1], index)
+}
+
+// The same, among all the segments of a route's first `count` legs.
+pub spec fn first_in_route(shape: Shape, route: Route, count: Int, index: Int) -> Tick? {
+  claim if result is some(moment) { route.is_down(moment) and moment <= route.legs[count - 1].up }
+  claim every k, leg in route.legs {
+    if k < count <= route.legs.size
+        and first_in_leg(shape, leg, leg.segments.size, index) is not none {
+      result is some(moment) and moment <= leg.up
+    }
+  }
+
+  claim every leg in route.legs {
+    if result is some(moment) and leg.down <= moment <= leg.up {
+      first_in_leg(shape, leg, leg.segments.size, index) == moment
+    }
+  }
+
+  if not 0 < count <= route.legs.size { return none }
+  leg = route.legs[count - 1]
+  first_in_route(shape, route, count - 1, index)
+    else first_in_leg(shape, leg, leg.segments.size, index)
+}
+
+// Each pixel that was untimed, and that `touched` gives a moment, now has that moment and is timed.
+// Every other pixel is as it was.
+pub spec fn is_swept(
+  was_untimed: PixelSet,
+  before: [Tick],
+  untimed: PixelSet,
+  moments: [Tick],
+  touched: fn(Int) -> Tick?,
+) -> Bool {
+  moments.size == before.size and every i in 0..moments.size {
+    if was_untimed.holds(i) and touched(i) is some(moment) {
+      moments[i] == moment and not untimed.holds(i)
+    } else {
+      moments[i] == before[i] and untimed.holds(i) == was_untimed.holds(i)
+    }
+  }
 }

@@ -1,3 +1,4 @@
+import random
 import ./helpers { line, route_of, random_letter, solid }
 import ./route { Pace }
 import ./stroke { Stroke }
@@ -87,4 +88,40 @@ test "each pixel goes to the first stroke, and the first pass of it, that reache
       expect moment == 0
     }
   }
+}
+
+// The claims count only the pixels that a sweep looks at, so this checks that it looks far enough.
+// Each reach is the distance to some pixel's middle, which rounding may put on either side.
+test "a sweep looks at every pixel that a segment touches" (seed: u64) {
+  var rng = random.new(seed)
+  shape = solid(24, 20)
+  for _ in 0..20 {
+    from = Point { x: 72.0 * rng.float() - 24.0, y: 68.0 * rng.float() - 24.0 }
+    to = Point { x: from.x + random_offset(edit rng), y: from.y + random_offset(edit rng) }
+    limit = middle_of(rng.below(shape.width), rng.below(shape.height))
+    reach = [from.distance_to(limit), (to.y - limit.y).abs(), 3.0 * rng.float()][rng.below(3)]
+    segment = Segment { from, to, reach, start: 0.0, end: 1.0 }
+    (top, bottom) = rows_near(shape, segment)
+    for y in 0..shape.height {
+      (first, end) = columns_near(shape, segment, y)
+      for x in 0..shape.width {
+        if first_touch(segment, middle_of(x, y)) is some(fraction) {
+          expect top <= y < bottom and first <= x < end
+          expect -1e-6 <= fraction <= 1.0 + 1e-6
+        }
+      }
+    }
+  }
+}
+
+// Many segments are nearly level or upright, and some have no length.
+fn random_offset(edit rng: random.Rng) -> F64 {
+  [0.0, 1e-6, 0.1, 2.0, 40.0, 40.0][rng.below(6)] * (2.0 * rng.float() - 1.0)
+}
+
+fn middle_of(x: Int, y: Int) -> Point { Point { x: F64(x) + 0.5, y: F64(y) + 0.5 } }
+
+test "a moment is rounded up, so that ink is never ahead of the pencil" {
+  route = route_of([line([(0.0, 0.5), (3.0, 0.5)], 0.25)], Pace {})
+  expect swept(solid(3, 1), route) == [403, 413, 423]
 }

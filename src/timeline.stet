@@ -28,6 +28,11 @@ pub type Timeline {
 }
   claim @moments.size == @shape.ink.size
   claim every i, ink in @shape.ink { ink == 0 or @route.is_down(@moments[i]) }
+  claim every i, ink in @shape.ink {
+    if ink != 0 and sweep.first_in_route(@shape, @route, @route.legs.size, i) is some(moment) {
+      @moments[i] == moment
+    }
+  }
   claim lists_the_ink(@dabs, @shape.ink, @moments) and has_no_pixel_twice(@dabs)
   claim @dabs.sorted((a, b) => a.due_ms < b.due_ms)
 
@@ -48,6 +53,10 @@ pub fn Timeline.new(take shape: Shape, strokes: [Stroke], pace: Pace = Pace {}) 
 
 fn time_strays(ink: [u8], last: Tick, edit moments: [Tick]) -> Size {
   require moments.size == ink.size
+
+  claim every i, moment in moments {
+    moment == if ink[i] != 0 and (old moments)[i] == 0 { last } else { (old moments)[i] }
+  }
 
   var count: Size = 0
   for i in 0..ink.size {
@@ -125,5 +134,37 @@ spec fn lists_the_ink(dabs: [Dab], ink: [u8], moments: [Tick]) -> Bool {
 pub spec fn has_no_pixel_twice(dabs: [Dab]) -> Bool {
   every j in 0..dabs.size {
     every i in 0..j { dabs[i].index != dabs[j].index }
+  }
+}
+
+// Whether a pixel is within reach of any part of a stroke.
+pub spec fn Timeline.reaches(self, stroke: Int, index: Int) -> Bool {
+  leg = @route.legs.get(stroke) else return false
+  any segment in leg.segments { sweep.touch(@shape, leg, segment, index) is not none }
+}
+
+// When one of a stroke's segments, counting from 0, first reaches a pixel.
+pub spec fn Timeline.touch(self, stroke: Int, segment: Int, index: Int) -> Tick? {
+  leg = try @route.legs.get(stroke)
+  sweep.touch(@shape, leg, try leg.segments.get(segment), index)
+}
+
+// A pixel within reach of several strokes belongs to the earliest of them.
+pub proof fn the_earlier_stroke_wins(timeline: Timeline, x: Int, y: Int, stroke: Int) {
+  spec index = y * timeline.shape.width + x
+
+  claim if timeline.timing_at(x, y) is some(timing) and timeline.reaches(stroke, index) {
+    timing.stroke <= stroke and timeline.reaches(timing.stroke, index)
+  }
+}
+
+// Within that stroke, it's due just when the first segment to reach it does so.
+pub proof fn the_earlier_pass_wins(timeline: Timeline, x: Int, y: Int, segment: Int) {
+  spec index = y * timeline.shape.width + x
+
+  claim if timeline.timing_at(x, y) is some(timing)
+      and timeline.touch(timing.stroke, segment, index) is some(moment)
+      and every earlier in 0..segment { timeline.touch(timing.stroke, earlier, index) is none } {
+    timing.moment == moment * 1ms
   }
 }
