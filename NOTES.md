@@ -1,6 +1,7 @@
 # Notes
 
 ## Open questions
+- **How close to the middle will the teacher's lines be?** Rule 4 holds to about a pixel only for centered lines. A line that's off the middle leaves a strip of its stroke out of reach, and an earlier stroke can sprout into that strip, by about twice the line's error. If lines are traced by hand on thick letters, they may need centering first. The package doesn't do that, since an off-center line looks just like a centered one beside a later pass, as on the stem of an n.
 - **How far is a stroke's "reach"?** SPEC.md doesn't say, and gives only shapes and center lines as input. Here it's measured from the ink, as the distance from the line to the stroke's nearer edge, unless the caller gives one. A reach that's given too wide does take bits of a later stroke, because the rule that the earlier stroke wins comes first.
 - **What form is a "filled letter shape"?** Here it's a picture, with a byte of ink for each pixel. Filling a font's outlines is the caller's job.
 - **When does ink appear that no stroke leads to,** such as a speck, or a dot that the teacher forgot? Here it's kept, and appears as the last stroke ends.

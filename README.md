@@ -51,7 +51,7 @@ To watch a word being written in your terminal, build the demo with `stet build 
 3. Ink that's out of reach, such as a serif or a soft edge, takes its moment from the ink that it's joined to.
 4. The pixels are sorted by moment, so a frame costs one binary search and the pixels that change.
 
-Crossings are cleanest when the lines follow the middle of the ink. A line that's off center leaves a notch in its stroke until the later one fills it. A thin stroke that crosses a much thicker one at under 20 degrees can bulge there, unless you give it a `reach`.
+Crossings are cleanest when the lines follow the middle of the ink. A line that's off center can leave a notch in its stroke until the later one fills it, and can let an earlier stroke sprout into it, each by about twice the line's error. Where two square ends meet, a corner may go to the wrong stroke. A thin stroke that crosses a much thicker one at under 20 degrees can bulge there, unless you give it a `reach`.
 
 bench/main.stet times a looped letter whose side is its argument. On one core:
 
