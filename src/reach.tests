@@ -1,7 +1,7 @@
 // These tests build a letter from strokes whose true ink is known, and hide the widths from the
 // package.
 
-import ./helpers { drawing, line }
+import ./helpers { drawing, line, solid }
 import ./timeline { Timeline }
 
 // A straight stroke with round ends, whose half-width changes evenly from one end to the other.
@@ -126,6 +126,55 @@ test "a dot is measured, even if its point is repeated" {
   point = Point { x: 2.5, y: 2.5 }
   expect pieces([Stroke { points: List.filled(each(1, 3), point) }], shape)
     == [[Piece { from: point, to: point, reach: 2.25 }]]
+}
+
+test "a dot's reach is to its nearer edge, so it takes nothing from a stroke that it touches" {
+  (shape, point) = each(
+    (drawing([".......", "#######", "#######", "#######", "......."]), Point { x: 3.5, y: 2.5 }),
+    (drawing(List.filled(7, ".###."[..])), Point { x: 2.5, y: 3.5 }),
+  )
+
+  expect pieces([Stroke { points: [point] }], shape)[0][0].reach == 1.25
+}
+
+// The reach of an upright line, through a picture of one row.
+fn reach_at(x: F64, ink: [u8]) -> F64 {
+  pieces([line([(x, 0.0), (x, 1.0)])], Shape(ink.size, 1, ink))[0][0].reach
+}
+
+test "a reach ends where the ink is less than half as dark as the darkest" {
+  (darkest, half): (u8, u8) = each((255, 128), (60, 30))
+  expect reach_at(3.5, [0, half, darkest, darkest, darkest, darkest, darkest]) == 2.75
+  expect reach_at(3.5, [0, half - 1, darkest, darkest, darkest, darkest, darkest]) == 1.75
+}
+
+test "a reach ends at the edge of the picture, and doesn't look on into the next row" {
+  (x, y, reach) = each((2.0, 4.0, 2.25), (4.0, 2.0, 2.25), (6.0, 4.0, 1.75), (4.0, 6.0, 1.75))
+  expect pieces([line([(x, y)])], solid(8, 8))[0][0].reach == reach
+}
+
+// Readings that are two pixels apart.
+fn readings_of(rooms: [F64]) -> List<Reading> {
+  List.filled_by(rooms.size, i => Reading { along: 2.0 * F64(i), room: rooms[i] })
+}
+
+test "a jagged edge doesn't make a hairline take its reach at a crossing from a thick stretch" {
+  (hairline, crossing, jagged) = (1.25, 4.25, 1.75)
+  rooms = List.filled(2, hairline) + [crossing, jagged] + List.filled(12, 6.25)
+  expect without_bulges(readings_of(rooms))[2] == hairline
+  expect without_bulges(readings_of(rooms.reversed()))[13] == hairline
+}
+
+test "a reading is steady unless the stroke narrows by more than a quarter and half a pixel" {
+  // The reading in the middle looks 10 pixels each way, and allows a room of 4.
+  (near, far) = each((1, 0), (11, 12))
+  expect steady_with_dip(near, 4.0) == 4.0
+  expect steady_with_dip(near, 3.75) is none
+  expect steady_with_dip(far, 0.0) == 6.0
+}
+
+fn steady_with_dip(at: Int, room: F64) -> F64? {
+  steady_room(readings_of(List.filled_by(13, i => if i == at { room } else { 6.0 })), 6)
 }
 
 test "a line over bare paper has the least reach" {
