@@ -18,6 +18,7 @@ const least_reach = 0.75
 
 pub fn pieces(strokes: [Stroke], shape: Shape) -> List<List<Piece>> {
   claim result.size == strokes.size
+  claim every i, stroke in strokes { follows(result[i], stroke) }
 
   // A soft edge is taken to be where the ink is half as dark as it gets.
   var darkest: u8 = 1
@@ -33,13 +34,26 @@ pub fn pieces(strokes: [Stroke], shape: Shape) -> List<List<Piece>> {
 // Cuts a line at its points, and wherever else a piece would be too long. A dot is one piece with
 // no length, and no other line has such a piece.
 fn cut(points: [Point], longest: F64, reach: F64) -> List<Piece> {
+  claim runs_through(result, points)
+  claim every piece in result { identical(piece.reach, reach) }
+
   var parts = List<Piece>(), from = points[0]
-  for next in points {
+  for done, next in points {
+    invariant is_chain(parts, points[0], from)
+    invariant every point in points[..done] {
+      is_at(points[0], point) or any piece in parts { is_at(piece.to, point) }
+    }
+
     length = from.distance_to(next)
     if length == 0.0 { continue }
     count = (length / longest).ceil().to_int() else panic("points are checked to be near")
     start = from
     for i in 1..count {
+      invariant is_chain(parts, points[0], from)
+      invariant every point in points[..done] {
+        is_at(points[0], point) or any piece in parts { is_at(piece.to, point) }
+      }
+
       to = start.toward(next, F64(i) / F64(count))
       parts.push(Piece { from, to, reach })
       from = to
@@ -56,6 +70,8 @@ fn cut(points: [Point], longest: F64, reach: F64) -> List<Piece> {
 data Reading { along: F64, room: F64 }
 
 fn measured(points: [Point], gauge: Gauge) -> List<Piece> {
+  claim runs_through(result, points)
+
   var parts = cut(points, spacing, least_reach), readings = List<Reading>(), traveled = 0.0
   for piece in parts {
     length = piece.from.distance_to(piece.to)
@@ -132,3 +148,29 @@ fn Gauge.is_ink(self, x: F64, y: F64) -> Bool {
   if not (0.0 <= x < F64(width) and 0.0 <= y < F64(height)) { return false }
   @shape.ink[y.to_int_clamped(0, height) * width + x.to_int_clamped(0, width)] >= @threshold
 }
+
+// The pieces are the stroke's line, and have its reach if it gave one.
+pub spec fn follows(parts: [Piece], stroke: Stroke) -> Bool {
+  runs_through(parts, stroke.points)
+    and (stroke.reach is none
+      or every piece in parts { identical(some(piece.reach), stroke.reach) })
+}
+
+// The pieces make one unbroken line, which starts at the first point and visits all the others.
+spec fn runs_through(parts: [Piece], points: [Point]) -> Bool {
+  parts.size > 0
+    and points.size > 0
+    and is_chain(parts, points[0], parts[parts.size - 1].to)
+    and every point in points {
+      is_at(points[0], point) or any piece in parts { is_at(piece.to, point) }
+    }
+}
+
+spec fn is_chain(parts: [Piece], first: Point, last: Point) -> Bool {
+  if parts.is_empty() { return identical(first, last) }
+  identical(parts[0].from, first)
+    and identical(parts[parts.size - 1].to, last)
+    and every i in 1..parts.size { identical(parts[i - 1].to, parts[i].from) }
+}
+
+spec fn is_at(a: Point, b: Point) -> Bool { identical(a, b) or a.distance_to(b) == 0.0 }

@@ -39,6 +39,9 @@ pub fn Route.new(strokes: [List<Piece>], pace: Pace) -> Route fails Problem {
   require not strokes.is_empty()
 
   claim if succeeds { result.legs.size == strokes.size }
+  claim if succeeds {
+    every i, leg in result.legs { identical(pieces_of(leg.segments), strokes[i]) }
+  }
 
   speed = pace.pixels_per_second
   lift = pace.lift.ms()
@@ -46,7 +49,10 @@ pub fn Route.new(strokes: [List<Piece>], pace: Pace) -> Route fails Problem {
 
   var legs = List<Leg>()
   var now = Tick.of(lift) else fail :too_long
-  for stroke in strokes {
+  for done, stroke in strokes {
+    invariant legs.size == done
+      and every i, leg in legs { identical(pieces_of(leg.segments), strokes[i]) }
+
     segments = time_segments(stroke, now, speed)
     arrival = segments[segments.size - 1].end.ceil().to_int(0, Tick.max_value()) else fail :too_long
     up = Tick.of(max(arrival, now + pace.dot.ms())) else fail :too_long
@@ -58,6 +64,8 @@ pub fn Route.new(strokes: [List<Piece>], pace: Pace) -> Route fails Problem {
 }
 
 fn time_segments(pieces: [Piece], down: Tick, pixels_per_second: F64) -> List<Segment> {
+  claim identical(pieces_of(result), pieces)
+
   var segments = List<Segment>(), start = F64(down), length = 0.0
   for piece in pieces {
     Piece { from, to, reach } = piece
@@ -111,3 +119,7 @@ pub spec fn Route.is_down(self, tick: Int) -> Bool {
 }
 
 pub spec fn Leg.spans(self, moment: Duration) -> Bool { @down * 1ms <= moment <= @up * 1ms }
+
+pub spec fn pieces_of(segments: [Segment]) -> [Piece] {
+  segments.map(each => Piece { from: each.from, to: each.to, reach: each.reach })
+}

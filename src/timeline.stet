@@ -3,7 +3,7 @@
 import ./pixel_set { PixelSet }
 import ./problem { Problem }
 import ./reach
-import ./route { Pace, Pencil, Route, Tick }
+import ./route { Pace, Pencil, Route, Tick, pieces_of }
 import ./shape { Shape }
 import ./spread
 import ./stroke { Stroke }
@@ -39,7 +39,7 @@ pub type Timeline {
 // The strokes are in the order that they're written.
 pub fn Timeline.new(take shape: Shape, strokes: [Stroke], pace: Pace = Pace {}) -> Timeline
     fails Problem {
-  claim if succeeds { identical(result.shape, old shape) }
+  claim if succeeds { identical(result.shape, old shape) and result.draws(strokes) }
 
   stroke.check(strokes, shape)
   route = Route(reach.pieces(strokes, shape), pace)
@@ -135,6 +135,12 @@ pub spec fn has_no_pixel_twice(dabs: [Dab]) -> Bool {
   every j in 0..dabs.size {
     every i in 0..j { dabs[i].index != dabs[j].index }
   }
+}
+
+// The timeline's strokes are these ones, in this order.
+pub spec fn Timeline.draws(self, strokes: [Stroke]) -> Bool {
+  @route.legs.size == strokes.size
+    and every i, leg in @route.legs { reach.follows(pieces_of(leg.segments), strokes[i]) }
 }
 
 // Whether a pixel is within reach of any part of a stroke.
