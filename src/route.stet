@@ -38,6 +38,7 @@ pub type Route { pub readonly legs: List<Leg>, pub readonly end: Tick }
 pub fn Route.new(strokes: [List<Piece>], pace: Pace) -> Route fails Problem {
   require not strokes.is_empty()
 
+  claim if pace.is_possible() { succeeds or fails :too_long } else { fails :bad_pace }
   claim if succeeds { result.legs.size == strokes.size }
   claim if succeeds {
     every i, leg in result.legs { identical(pieces_of(leg.segments), strokes[i]) }
@@ -112,6 +113,10 @@ fn Leg.point_at(self, now: F64) -> Point {
     else return @segments[@segments.size - 1].to
   if now <= segment.start { return segment.from }
   segment.from.toward(segment.to, (now - segment.start) / (segment.end - segment.start))
+}
+
+pub spec fn Pace.is_possible(self) -> Bool {
+  0.0 < @pixels_per_second < F64.infinity() and @lift >= 1ms and @dot >= 0s
 }
 
 pub spec fn Route.is_down(self, tick: Int) -> Bool {

@@ -65,3 +65,10 @@ test "the pencil is down from the first microsecond of a stroke to its last" {
   expect not pencil(399_999us).2 and pencil(400ms).2
   expect pencil(1100ms).2 and not pencil(1_100_001us).2
 }
+
+test "a lesson may last to the last millisecond of its clock" {
+  dot = [line([(0.0, 0.0)], 1.0)]
+  longest = Tick.max_value() * 1ms - 800ms
+  expect route_of(dot, Pace { dot: longest }).end == Tick.max_value()
+  expect route_of(dot, Pace { dot: longest + 1ms }) fails :too_long
+}

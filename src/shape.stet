@@ -14,6 +14,7 @@ pub type Shape { pub readonly width: Side, pub readonly height: Side, pub readon
 
 pub fn Shape.new(width: Int, height: Int, take ink: List<u8>) -> Shape fails Problem {
   claim succeeds == (width >= 1 and height >= 1 and width * height == old ink.size <= max_pixels)
+  claim never panics
   claim if succeeds {
     result.width == width and result.height == height and result.ink == old ink
   }

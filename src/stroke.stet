@@ -23,6 +23,8 @@ pub fn Point.toward(self, other: Point, fraction: F64) -> Point {
 pub data Stroke { points: List<Point>, reach: F64? = none }
 
 pub fn check(strokes: [Stroke], shape: Shape) fails Problem {
+  claim succeeds == are_well_formed(strokes, shape)
+
   if strokes.is_empty() { fail :no_strokes }
   for index, stroke in strokes {
     if stroke.points.is_empty() { fail :empty_stroke(index) }
@@ -39,4 +41,12 @@ fn is_near(point: Point, shape: Shape) -> Bool {
   (width, height) = (F64(shape.width), F64(shape.height))
   margin = max(width, height)
   -margin <= point.x <= width + margin and -margin <= point.y <= height + margin
+}
+
+pub spec fn are_well_formed(strokes: [Stroke], shape: Shape) -> Bool {
+  strokes.size > 0 and every stroke in strokes {
+    stroke.points.size > 0
+      and (every point in stroke.points { is_near(point, shape) })
+      and 0.0 < (stroke.reach else 1.0) < F64.infinity()
+  }
 }

@@ -40,6 +40,8 @@ pub type Timeline {
 pub fn Timeline.new(take shape: Shape, strokes: [Stroke], pace: Pace = Pace {}) -> Timeline
     fails Problem {
   claim if succeeds { identical(result.shape, old shape) and result.draws(strokes) }
+  claim (succeeds or fails :too_long)
+    == (stroke.are_well_formed(strokes, old shape) and pace.is_possible())
 
   stroke.check(strokes, shape)
   route = Route(reach.pieces(strokes, shape), pace)
