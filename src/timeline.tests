@@ -1,4 +1,4 @@
-import ./helpers { drawing, line, random_mixed_letter }
+import ./helpers { drawing, line, random_letter, random_mixed_letter, solid }
 
 // Draws each pixel as the number of its stroke.
 fn owners(timeline: Timeline) -> List<Text> {
@@ -74,6 +74,41 @@ test "no pixel waits for a later stroke or pass than one that reaches it" (seed:
         }
       }
     }
+  }
+}
+
+test "ink that a stroke reaches appears at the pencil's tip" (seed: u64) {
+  (shape, strokes) = random_letter(seed)
+  timeline = Timeline(shape, strokes)
+  for dab in timeline.dabs {
+    (x, y) = (dab.index % shape.width, dab.index / shape.width)
+    middle = stroke.Point { x: F64(x) + 0.5, y: F64(y) + 0.5 }
+    pencil = timeline.pencil_at(dab.due_ms * 1ms)
+    Stroke { points, reach: given } = strokes[pencil.stroke]
+    limit = try given
+    if points.any(point => point.distance_to(middle) <= limit) {
+      // The pencil moves a tenth of a pixel in the millisecond that a moment is rounded up to.
+      expect pencil.at.distance_to(middle) <= limit + 0.1 + 1e-9
+    }
+  }
+}
+
+test "a line that's 100,000 pixels long still reaches ink that's exactly at its limit" {
+  (length, is_upright) = (100_000, each(false, true))
+  shape = if is_upright { solid(3, length) } else { solid(length, 3) }
+  (start, end) = if is_upright {
+    ((1.5, 0.5), (1.5, 99_999.5))
+  } else {
+    ((0.5, 1.5), (99_999.5, 1.5))
+  }
+
+  for dab in Timeline(shape, [line([start, end], 1.0)]).dabs {
+    (x, y) = (dab.index % shape.width, dab.index / shape.width)
+    (along, across) = if is_upright { (y, x) } else { (x, y) }
+    expected = 400 + 10 * if across == 1 { max(along - 1, 0) } else { along }
+
+    // A rounding error just above a whole millisecond is rounded up.
+    expect expected <= dab.due_ms <= expected + 1
   }
 }
 
