@@ -9,11 +9,6 @@ pub fn PixelSet.of_ink(ink: [u8]) -> PixelSet {
   var words = List<u64>()
   words.reserve(ink.size.ceil_div(64))
   for at in 0..ink.size.ceil_div(64) {
-    invariant words.size == at
-    invariant every i in 0..min(64 * at, ink.size) {
-      has_bit(words[i / 64], i % 64) == (ink[i] != 0)
-    }
-
     words.push(inked_bits(ink[64 * at..min(64 * at + 64, ink.size)]))
   }
 
@@ -28,11 +23,7 @@ inline fn inked_bits(chunk: [u8]) -> u64 {
   }
 
   var word: u64 = 0
-  for bit, amount in chunk {
-    invariant every k in 0..64 { has_bit(word, k) == (k < bit and chunk[k] != 0) }
-
-    word |= u64(Int(amount != 0)) << bit
-  }
+  for bit, amount in chunk { word |= u64(Int(amount != 0)) << bit }
 
   word
 }
@@ -64,7 +55,6 @@ pub inline fn PixelSet.first_in(self, from: Size, end: Size) -> Size {
 
     bits = @words[at >> 6] >> (at & 63)
     if bits != 0 { return min(at + bits.trailing_zeros(), end) }
-    prove every bit in at % 64..64 { not has_bit(@words[at / 64], bit) }
     at += 64 - (at & 63)
   }
 

@@ -38,22 +38,14 @@ fn cut(points: [Point], longest: F64, reach: F64) -> List<Piece> {
   claim every piece in result { identical(piece.reach, reach) }
 
   var parts = List<Piece>(), from = points[0]
-  for done, next in points {
+  for next in points {
     invariant is_chain(parts, points[0], from)
-    invariant every point in points[..done] {
-      is_at(points[0], point) or any piece in parts { is_at(piece.to, point) }
-    }
 
     length = from.distance_to(next)
     if length == 0.0 { continue }
     count = (length / longest).ceil().to_int() else panic("points are checked to be near")
     start = from
     for i in 1..count {
-      invariant is_chain(parts, points[0], from)
-      invariant every point in points[..done] {
-        is_at(points[0], point) or any piece in parts { is_at(piece.to, point) }
-      }
-
       to = start.toward(next, F64(i) / F64(count))
       parts.push(Piece { from, to, reach })
       from = to

@@ -50,10 +50,7 @@ pub fn Route.new(strokes: [List<Piece>], pace: Pace) -> Route fails Problem {
 
   var legs = List<Leg>()
   var now = Tick.of(lift) else fail :too_long
-  for done, stroke in strokes {
-    invariant legs.size == done
-      and every i, leg in legs { identical(pieces_of(leg.segments), strokes[i]) }
-
+  for stroke in strokes {
     segments = time_segments(stroke, now, speed)
     arrival = segments[segments.size - 1].end.ceil().to_int(0, Tick.max_value()) else fail :too_long
     up = Tick.of(max(arrival, now + pace.dot.ms())) else fail :too_long

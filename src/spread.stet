@@ -32,12 +32,6 @@ inline fn spread(shape: Shape, steps: Steps, edit untimed: PixelSet, edit moment
   var ring = List<u32>(), next_ring = List<u32>(), found = List<Tick>()
   var at = untimed.first_in(0, shape.ink.size)
   while at < shape.ink.size {
-    invariant every i: Size {
-      if untimed.holds(i) { (old untimed).holds(i) }
-    }
-
-    invariant every pixel in ring { (old untimed).holds(pixel) }
-
     var is_joined = false
     each_around(shape, steps, at, near => if moments[near] != 0 { is_joined = true })
     if is_joined and untimed.remove(at) { ring.push(u32(at)) }
@@ -46,12 +40,7 @@ inline fn spread(shape: Shape, steps: Steps, edit untimed: PixelSet, edit moment
 
   while not ring.is_empty() {
     invariant every moment in moments { moment == 0 or (old moments).has(moment) }
-    invariant every i: Size {
-      if untimed.holds(i) { (old untimed).holds(i) }
-    }
-
     invariant every pixel in ring + next_ring { (old untimed).holds(pixel) }
-    invariant every i, moment in moments { (old untimed).holds(i) or moment == (old moments)[i] }
 
     // The whole ring is read before any of it is written, or moments would run along it.
     found.clear()

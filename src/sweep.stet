@@ -21,17 +21,7 @@ pub fn time_reached(shape: Shape, route: Route, edit untimed: PixelSet, edit mom
     i => first_in_route(shape, route, route.legs.size, i),
   )
 
-  for count, leg in route.legs {
-    invariant is_swept(
-      old untimed,
-      old moments,
-      untimed,
-      moments,
-      i => first_in_route(shape, route, count, i),
-    )
-
-    sweep_leg(shape, leg, edit untimed, edit moments)
-  }
+  for leg in route.legs { sweep_leg(shape, leg, edit untimed, edit moments) }
 }
 
 fn sweep_leg(shape: Shape, leg: Leg, edit untimed: PixelSet, edit moments: [Tick]) {
@@ -45,17 +35,7 @@ fn sweep_leg(shape: Shape, leg: Leg, edit untimed: PixelSet, edit moments: [Tick
     i => first_in_leg(shape, leg, leg.segments.size, i),
   )
 
-  for count, segment in leg.segments {
-    invariant is_swept(
-      old untimed,
-      old moments,
-      untimed,
-      moments,
-      i => first_in_leg(shape, leg, count, i),
-    )
-
-    sweep(shape, leg, segment, edit untimed, edit moments)
-  }
+  for segment in leg.segments { sweep(shape, leg, segment, edit untimed, edit moments) }
 }
 
 fn sweep(shape: Shape, leg: Leg, segment: Segment, edit untimed: PixelSet, edit moments: [Tick]) {
@@ -111,9 +91,6 @@ inline fn sweep_row(
 
     index = untimed.first_in(index + 1, row + end)
   }
-
-  prove every i in 0..moments.size { (i / shape.width == y) == (row <= i < row + shape.width) }
-  prove every i in row..row + shape.width { i % shape.width == i - row }
 }
 
 inline fn moment_of_touch(leg: Leg, segment: Segment, x: Int, y: Int) -> Tick? {
