@@ -69,13 +69,29 @@ For every letter that's accepted, and every call that returns:
 - Playing forward never removes or changes ink.
 - Seeking to a moment gives the same picture as playing up to it, however the time is cut into frames.
 - The picture has just the pixels whose moments have come. `painted()` has just those that came due in the latest step, and `erased()` just those that it went back past.
-- Every ink pixel's moment is between some stroke's pen-down and pen-up times, and no two strokes overlap in time.
+- No pixel is in the list twice. Playing a lesson from start to end paints each ink pixel exactly once, and never paper.
+- A pixel within reach of several strokes belongs to the earliest. It's due just when the first part of that stroke to reach it does so, so a loop's later pass takes nothing from an earlier one.
+- The strokes are yours, in your order. Each is one unbroken line that starts at its first point and visits all the others, with the reach that you gave it, if you gave one.
+- A pixel appears at the moment that `timing_at` gives, and `pencil()` is then down, on the stroke that it names. A step paints nothing if the pencil is lifted all through it.
+
+It's also proved that a letter with well-formed strokes and a possible pace is refused only as `too_long`, and that every other letter is refused.
+
+The proofs stop at the geometry. In them, "within reach", the moment of a touch and "near the picture" mean what the package's own floating-point code says, and a measured reach could be any size. The rules about several calls are in src/proved.stet, and those about the earlier stroke are at the end of src/timeline.stet.
 
 ## What's only tested
 
-- Which stroke and moment a pixel gets. That the earlier stroke, or the earlier pass of a loop, wins is tested against a plain version on random letters. So is the timing of ink that's out of reach.
-- That crossings don't sprout. Centered strokes of several widths, crossing at 20 to 120 degrees, are clean to within a pixel.
-- That the list has no pixel twice, and that `timing_at` and the pencil agree with it.
-- The pencil's position and pace, and which strokes and paces are refused.
+- That "within reach" and the moment of a touch agree with plain geometry, and that the sweep's shortcuts skip no pixel. These are compared with plain versions on random letters.
+- The measuring of reaches, and so that crossings don't sprout. Centered bars of several widths, crossing at 20 to 120 degrees, are clean to within a pixel. Every frame of 14 letters is also compared with what a pen would have written by then. They have loops, retraced stems and joins, and their strokes are 2 to 16 pixels wide.
 
-Indexes and arithmetic that the compiler can't prove safe are checked at run time.
+  | Letters | No sprout or notch is deeper than |
+  |-|-|
+  | Centered lines, with round, flat or square ends | 1.25 pixels |
+  | The same, where square ends meet at a corner | That, and 21% of the stroke's width |
+  | Lines that are off the middle by a tenth of the stroke's width | That 1.25, and twice the line's error |
+- Which moment goes to ink that's out of reach, which is compared with a plain version, and `stray_count`.
+- The pencil's position and pace, that it takes a stroke's points in order, and that it's at the ink that it reaches.
+- Which points are too far away, which lessons are too long, and which `Problem` a bad stroke gets.
+
+## What's checked at run time
+
+A negative `elapsed` panics. So would an index or a sum that's out of range, where the compiler can't prove that it's safe. It isn't proved that making a timeline always finishes without a panic.
