@@ -1,6 +1,7 @@
 // These tests build a letter from strokes whose true ink is known, and hide the widths from the
 // package.
 
+import random
 import ./helpers { drawing, line, solid }
 import ./timeline { Timeline }
 
@@ -180,4 +181,32 @@ fn steady_with_dip(at: Int, room: F64) -> F64? {
 test "a line over bare paper has the least reach" {
   expect pieces([line([(0.0, 0.5), (3.0, 0.5)])], drawing(["..."]))[0].map(piece => piece.reach)
     == [0.75, 0.75]
+}
+
+// The bar's center line as a tablet records it, with a point every `step` pixels. Each is up to
+// `shake` pixels out, and is then rounded to a whole pixel if `is_rounded`.
+fn Bar.recorded(self, step: F64, shake: F64, is_rounded: Bool, seed: u64 = 0) -> Stroke {
+  var rng = random.new(seed)
+  count = (@from.distance_to(@to) / step).to_int_clamped(1, 1_000_000)
+  Stroke {
+    points: List.filled_by(count + 1, i => {
+      at = @from.toward(@to, F64(i) / F64(count))
+      (x, y) = (at.x + between(edit rng, -shake, shake), at.y + between(edit rng, -shake, shake))
+      if is_rounded { Point { x: x.round(), y: y.round() } } else { Point { x, y } }
+    }),
+  }
+}
+
+fn between(edit rng: random.Rng, low: F64, high: F64) -> F64 { low + (high - low) * rng.float() }
+
+// Expects the first bar to be drawn whole, with no more than `limit` pixels of the second.
+fn expect_clean(first: Bar, second: Bar, strokes: [Stroke], limit: F64) {
+  (sprout, notch) = flaws(Timeline(inked([first, second]), strokes), first)
+  expect sprout <= limit
+  expect notch <= limit
+}
+
+test "an x whose lines are rounded to whole pixels doesn't sprout" {
+  (first, second) = (through(45, 12.0, 12.0), through(135, 12.0, 12.0))
+  expect_clean(first, second, [first, second].map(bar => bar.recorded(0.2, 0.0, true)), 1.0)
 }
