@@ -210,3 +210,23 @@ test "an x whose lines are rounded to whole pixels doesn't sprout" {
   (first, second) = (through(45, 12.0, 12.0), through(135, 12.0, 12.0))
   expect_clean(first, second, [first, second].map(bar => bar.recorded(0.2, 0.0, true)), 1.0)
 }
+
+// Two long bars of any widths, which cross at 45 degrees or more.
+fn random_crossing(edit rng: random.Rng) -> (Bar, Bar) {
+  (radius, other_radius) = (between(edit rng, 1.0, 12.0), between(edit rng, 1.0, 12.0))
+  heading = rng.below(360)
+  second = through(heading + 45 + rng.below(91), other_radius, other_radius)
+  (through(heading, radius, radius), second)
+}
+
+test "a crossing is clean however closely, shakily or coarsely its lines are recorded" (seed: u64) {
+  set_time_limit(120s)
+  var rng = random.new(seed)
+  (first, second) = random_crossing(edit rng)
+  step = 0.01 * 300.0.pow(rng.float())
+  (shake, is_rounded) = each((0.0, true), (0.25, false), (0.25, true))
+  strokes = [first, second].map(bar => bar.recorded(step, shake, is_rounded, seed))
+
+  // That's a quarter of a pixel for the measuring, one for a soft edge, and a half for rounding.
+  expect_clean(first, second, strokes, 1.75)
+}
