@@ -230,3 +230,11 @@ test "a crossing is clean however closely, shakily or coarsely its lines are rec
   // That's a quarter of a pixel for the measuring, one for a soft edge, and a half for rounding.
   expect_clean(first, second, strokes, 1.75)
 }
+
+// This takes under a second, and would take many minutes if each point were compared with all
+// those near it.
+test "a short line with 200,000 points is measured promptly" {
+  set_time_limit(30s)
+  points = List.filled_by(200_000, i => Point { x: 4.0 + F64(i) / 50_000.0, y: 6.0 })
+  expect pieces([Stroke { points }], solid(12, 12))[0].all(piece => 5.0 < piece.reach < 6.5)
+}
