@@ -231,8 +231,7 @@ test "a crossing is clean however closely, shakily or coarsely its lines are rec
   expect_clean(first, second, strokes, 1.75)
 }
 
-// This takes under a second, and would take many minutes if each point were compared with all
-// those near it.
+// This would run out of time if each point were compared with all those near it.
 test "a short line with 200,000 points is measured promptly" {
   set_time_limit(30s)
   points = List.filled_by(200_000, i => Point { x: 4.0 + F64(i) / 50_000.0, y: 6.0 })

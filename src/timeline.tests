@@ -131,3 +131,26 @@ test "a blank shape, or one that no stroke touches, still has a lesson" {
   expect Timeline(drawing([".."]), strokes).dabs.is_empty()
   expect Timeline(drawing(["##"]), strokes).stray_count == 2
 }
+
+type Crowd = creeping | trembling | flickering | scribbling
+
+// Where a pen is at each of its samples, in a picture that's 12 pixels square.
+fn Crowd.position(self, sample: Int) -> (F64, F64) {
+  (n, is_odd) = (F64(sample), sample % 2 == 1)
+  match self {
+    :creeping => (4.0 + n / 100_000.0, 6.0)
+    :trembling => (6.0 + 1e-4 * n.cos(), 6.0 + 1e-4 * n.sin())
+    :flickering => if is_odd { (6.0, 6.0) } else { (7.0, 7.0) }
+    :scribbling => (6.0 + 2.0 * n.cos(), 6.0 + 2.0 * n.sin())
+  }
+}
+
+// Each case takes well under a second. If any step compared each point or stroke with the others,
+// it would take minutes.
+test "however its points are crowded, a letter takes time in proportion to their number" {
+  set_time_limit(30s)
+  (crowd, given) = (each(Crowd.all), each(none, 6.0))
+  points = List.filled_by(400_000, i => crowd.position(i))
+  strokes = points.chunks(each(points.size, 4)).map(chunk => line(chunk, given))
+  expect Timeline(solid(12, 12), strokes).stray_count == 0
+}
