@@ -10,8 +10,11 @@ import ./stroke { Point, Stroke }
 // A straight part of a stroke, with one reach.
 pub data Piece { from: Point, to: Point, reach: F64 }
 
-// The longest piece that gets one measurement, in pixels.
+// The longest piece of a measured line, in pixels.
 const spacing = 2.0
+
+// Just over a pixel's diagonal, so that a pen that flickers between two pixels takes no stride.
+const shortest_stride = 1.5
 
 // Just over half a pixel's diagonal, so that a line reaches each pixel that it passes over.
 const least_reach = 0.75
@@ -64,15 +67,31 @@ data Reading { along: F64, room: F64 }
 fn measured(points: [Point], gauge: Gauge) -> List<Piece> {
   claim runs_through(result, points)
 
-  var parts = cut(points, spacing, least_reach), readings = List<Reading>(), traveled = 0.0
-  for piece in parts {
-    length = piece.from.distance_to(piece.to)
-    readings.push(Reading { along: traveled + length / 2.0, room: gauge.room_beside(piece) })
-    traveled += length
+  var parts = cut(points, spacing, least_reach)
+  strides = strides_of(parts)
+  for i, reach in without_bulges(gauge.readings(strides)) {
+    for at in strides[i].first..strides[i].end { parts[at].reach = max(reach, least_reach) }
   }
 
-  for i, reach in without_bulges(readings) { parts[i].reach = max(reach, least_reach) }
   parts
+}
+
+// The straight way across the pieces first..end, which share one reading.
+data Stride { from: Point, to: Point, first: Size, end: Size }
+
+// A tablet's points can be much closer together than they are exact. So a tiny piece may point any
+// way, and a resting pen adds length without getting anywhere. Strides show where the line goes.
+fn strides_of(parts: [Piece]) -> List<Stride> {
+  var strides = List<Stride>(), first: Size = 0
+  for i, piece in parts {
+    from = parts[first].from
+    if from.distance_to(piece.to) >= shortest_stride or i == parts.size - 1 {
+      strides.push(Stride { from, to: piece.to, first, end: i + 1 })
+      first = i + 1
+    }
+  }
+
+  strides
 }
 
 // Caps each reading at the nearest steady ones. It takes the wider of the one before and the one
@@ -116,12 +135,26 @@ fn steady_room(readings: [Reading], at: Size) -> F64? {
 
 type Gauge { shape: read Shape, threshold: u8 }
 
-// It's the nearer edge that counts, since a stroke that joins from one side hides the other.
-fn Gauge.room_beside(self, piece: Piece) -> F64 {
-  Piece { from, to, .. } = piece
-  length = from.distance_to(to)
-  if length == 0.0 { return min(@room(from, 1.0, 0.0), @room(from, 0.0, 1.0)) }
-  @room(from.toward(to, 0.5), (from.y - to.y) / length, (to.x - from.x) / length)
+fn Gauge.readings(self, strides: [Stride]) -> List<Reading> {
+  var readings = List<Reading>(), traveled = 0.0
+  for i, stride in strides {
+    // One stride is too short to give an exact heading, so its neighbors count too.
+    (behind, ahead) = (strides[max(i - 1, 0)].from, strides[min(i + 1, strides.size - 1)].to)
+    room = @room_beside(stride.from.toward(stride.to, 0.5), behind, ahead)
+    length = stride.from.distance_to(stride.to)
+    readings.push(Reading { along: traveled + length / 2.0, room })
+    traveled += length
+  }
+
+  readings
+}
+
+// It's the nearer edge that counts, since a stroke that joins from one side hides the other. A line
+// that gets less than a pixel from `behind` to `ahead` has no heading, and is measured as a dot.
+fn Gauge.room_beside(self, at: Point, behind: Point, ahead: Point) -> F64 {
+  span = behind.distance_to(ahead)
+  if span < 1.0 { return min(@room(at, 1.0, 0.0), @room(at, 0.0, 1.0)) }
+  @room(at, (behind.y - ahead.y) / span, (ahead.x - behind.x) / span)
 }
 
 // Looks both ways along a unit vector, half a pixel at a time, until it finds paper.
