@@ -237,3 +237,17 @@ test "a short line with 200,000 points is measured promptly" {
   points = List.filled_by(200_000, i => Point { x: 4.0 + F64(i) / 50_000.0, y: 6.0 })
   expect pieces([Stroke { points }], solid(12, 12))[0].all(piece => 5.0 < piece.reach < 6.5)
 }
+
+// A dot in the middle of the picture. Its bar has a length only so that it has a heading.
+fn dot(radius: F64) -> Bar {
+  Bar {
+    ..through(0, radius, radius),
+    from: Point { x: 50.2, y: 49.9 },
+    to: Point { x: 50.201, y: 49.9 },
+  }
+}
+
+test "a starting dot doesn't sprout along a slanted stroke that's drawn through it" {
+  (first, second) = (dot(12.0), through(45, 12.0, 12.0))
+  expect_clean(first, second, [Stroke { points: [first.from] }, second.stroke()], 1.25)
+}
