@@ -251,3 +251,15 @@ test "a starting dot doesn't sprout along a slanted stroke that's drawn through 
   (first, second) = (dot(12.0), through(45, 12.0, 12.0))
   expect_clean(first, second, [Stroke { points: [first.from] }, second.stroke()], 1.25)
 }
+
+test "a dot is clean whichever way a stroke passes through it, even if the tap slid" (seed: u64) {
+  set_time_limit(120s)
+  var rng = random.new(seed)
+  radius = between(edit rng, 4.0, 12.0)
+  other_radius = each(radius, between(edit rng, 1.0, radius))
+  (first, second) = (dot(radius), through(rng.below(360), other_radius, other_radius))
+  (slide, angle) = (each(0.0, 0.3, 1.0), between(edit rng, 0.0, 7.0))
+  (dx, dy) = (slide * angle.cos(), slide * angle.sin())
+  tap = line([(first.from.x - dx, first.from.y - dy), (first.from.x + dx, first.from.y + dy)])
+  expect_clean(first, second, [tap, second.stroke()], 1.25 + 2.0 * slide)
+}
