@@ -21,6 +21,7 @@
 - Moments are rounded up to whole milliseconds, and a pace's `lift` and `dot` are rounded down. A lift has to be at least 1 ms.
 - A pixel is within reach if its middle is, including exactly at the limit. It appears all at once, at its full amount of ink.
 - A measured reach ends where the ink is half as dark as the shape's darkest, and is at least 0.75 pixels.
+- A line that's shorter than its ink's half-width is measured as a dot, whose reach is to the nearest edge in any direction.
 - Ink that's out of reach, and equally near two strokes through the ink, waits for the later one.
 - Playing or seeking past either end of the lesson stops at that end.
 - A letter needs at least one stroke, even if its shape is blank. A stroke that adds no ink is still drawn by the pencil.

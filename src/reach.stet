@@ -69,7 +69,7 @@ fn measured(points: [Point], gauge: Gauge) -> List<Piece> {
 
   var parts = cut(points, spacing, least_reach)
   strides = strides_of(parts)
-  for i, reach in without_bulges(gauge.readings(strides)) {
+  for i, reach in gauge.reaches(strides) {
     for at in strides[i].first..strides[i].end { parts[at].reach = max(reach, least_reach) }
   }
 
@@ -78,6 +78,9 @@ fn measured(points: [Point], gauge: Gauge) -> List<Piece> {
 
 // The straight way across the pieces first..end, which share one reading.
 data Stride { from: Point, to: Point, first: Size, end: Size }
+
+fn Stride.middle(self) -> Point { @from.toward(@to, 0.5) }
+fn Stride.length(self) -> F64 { @from.distance_to(@to) }
 
 // A tablet's points can be much closer together than they are exact. So a tiny piece may point any
 // way, and a resting pen adds length without getting anywhere. Strides show where the line goes.
@@ -135,15 +138,25 @@ fn steady_room(readings: [Reading], at: Size) -> F64? {
 
 type Gauge { shape: read Shape, threshold: u8 }
 
+// A line that's shorter than the room beside it is a dot, made by a tap that slid a little.
+fn Gauge.reaches(self, strides: [Stride]) -> List<F64> {
+  (readings, length) = (@readings(strides), strides.sum(stride => stride.length()))
+  is_dot = readings.all(reading => reading.room > length)
+  if is_dot {
+    strides.map(stride => @room_around(stride.middle()))
+  } else {
+    without_bulges(readings)
+  }
+}
+
 fn Gauge.readings(self, strides: [Stride]) -> List<Reading> {
   var readings = List<Reading>(), traveled = 0.0
   for i, stride in strides {
     // One stride is too short to give an exact heading, so its neighbors count too.
     (behind, ahead) = (strides[max(i - 1, 0)].from, strides[min(i + 1, strides.size - 1)].to)
-    room = @room_beside(stride.from.toward(stride.to, 0.5), behind, ahead)
-    length = stride.from.distance_to(stride.to)
-    readings.push(Reading { along: traveled + length / 2.0, room })
-    traveled += length
+    room = @room_beside(stride.middle(), behind, ahead)
+    readings.push(Reading { along: traveled + stride.length() / 2.0, room })
+    traveled += stride.length()
   }
 
   readings
@@ -153,8 +166,19 @@ fn Gauge.readings(self, strides: [Stride]) -> List<Reading> {
 // that gets less than a pixel from `behind` to `ahead` has no heading, and is measured as a dot.
 fn Gauge.room_beside(self, at: Point, behind: Point, ahead: Point) -> F64 {
   span = behind.distance_to(ahead)
-  if span < 1.0 { return min(@room(at, 1.0, 0.0), @room(at, 0.0, 1.0)) }
+  if span < 1.0 { return @room_around(at) }
   @room(at, (behind.y - ahead.y) / span, (ahead.x - behind.x) / span)
+}
+
+// With a look every 15 degrees, one is within 1% of the shortest way to a straight edge.
+fn Gauge.room_around(self, at: Point) -> F64 {
+  var least = F64.infinity()
+  for degrees in 0..180 by 15 {
+    angle = F64(degrees).to_radians()
+    least = min(least, @room(at, angle.cos(), angle.sin()))
+  }
+
+  least
 }
 
 // Looks both ways along a unit vector, half a pixel at a time, until it finds paper.

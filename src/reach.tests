@@ -138,9 +138,9 @@ test "a dot's reach is to its nearer edge, so it takes nothing from a stroke tha
   expect pieces([Stroke { points: [point] }], shape)[0][0].reach == 1.25
 }
 
-// The reach of an upright line, through a picture of one row.
+// The reach of an upright line, through a picture whose rows are all the same.
 fn reach_at(x: F64, ink: [u8]) -> F64 {
-  pieces([line([(x, 0.0), (x, 1.0)])], Shape(ink.size, 1, ink))[0][0].reach
+  pieces([line([(x, 0.0), (x, 8.0)])], Shape(ink.size, 8, concat(List.filled(8, ink))))[0][0].reach
 }
 
 test "a reach ends where the ink is less than half as dark as the darkest" {
@@ -211,6 +211,10 @@ test "an x whose lines are rounded to whole pixels doesn't sprout" {
   expect_clean(first, second, [first, second].map(bar => bar.recorded(0.2, 0.0, true)), 1.0)
 }
 
+// The most that the grid itself can spoil a crossing, at the worst angle. A slanted edge's pixels
+// can put a reach out by half of their diagonal, and a soft edge is one pixel more.
+const grid_error = 1.75
+
 // Two long bars of any widths, which cross at 45 degrees or more.
 fn random_crossing(edit rng: random.Rng) -> (Bar, Bar) {
   (radius, other_radius) = (between(edit rng, 1.0, 12.0), between(edit rng, 1.0, 12.0))
@@ -226,15 +230,13 @@ test "a crossing is clean however closely, shakily or coarsely its lines are rec
   step = 0.01 * 300.0.pow(rng.float())
   (shake, is_rounded) = each((0.0, true), (0.25, false), (0.25, true))
   strokes = [first, second].map(bar => bar.recorded(step, shake, is_rounded, seed))
-
-  // That's a quarter of a pixel for the measuring, one for a soft edge, and a half for rounding.
-  expect_clean(first, second, strokes, 1.75)
+  expect_clean(first, second, strokes, grid_error)
 }
 
 // This would run out of time if each point were compared with all those near it.
 test "a short line with 200,000 points is measured promptly" {
   set_time_limit(30s)
-  points = List.filled_by(200_000, i => Point { x: 4.0 + F64(i) / 50_000.0, y: 6.0 })
+  points = List.filled_by(200_000, i => Point { x: 2.0 + F64(i) / 25_000.0, y: 6.0 })
   expect pieces([Stroke { points }], solid(12, 12))[0].all(piece => 5.0 < piece.reach < 6.5)
 }
 
@@ -261,5 +263,5 @@ test "a dot is clean whichever way a stroke passes through it, even if the tap s
   (slide, angle) = (each(0.0, 0.3, 1.0), between(edit rng, 0.0, 7.0))
   (dx, dy) = (slide * angle.cos(), slide * angle.sin())
   tap = line([(first.from.x - dx, first.from.y - dy), (first.from.x + dx, first.from.y + dy)])
-  expect_clean(first, second, [tap, second.stroke()], 1.25 + 2.0 * slide)
+  expect_clean(first, second, [tap, second.stroke()], grid_error + 2.0 * slide)
 }

@@ -138,7 +138,7 @@ type Crowd = creeping | trembling | flickering | scribbling
 fn Crowd.position(self, sample: Int) -> (F64, F64) {
   (n, is_odd) = (F64(sample), sample % 2 == 1)
   match self {
-    :creeping => (4.0 + n / 100_000.0, 6.0)
+    :creeping => (2.0 + n / 50_000.0, 6.0)
     :trembling => (6.0 + 1e-4 * n.cos(), 6.0 + 1e-4 * n.sin())
     :flickering => if is_odd { (6.0, 6.0) } else { (7.0, 7.0) }
     :scribbling => (6.0 + 2.0 * n.cos(), 6.0 + 2.0 * n.sin())
