@@ -5,15 +5,19 @@ import random
 import ./helpers { drawing, line, solid }
 import ./timeline { Timeline }
 
-// A straight stroke with round ends, whose half-width changes evenly from one end to the other.
-data Bar { from: Point, to: Point, first: F64, last: F64 }
+// A straight stroke whose half-width changes evenly from one end to the other. Its ends are round,
+// or else cut off flat where its line stops.
+data Bar { from: Point, to: Point, first: F64, last: F64, is_flat: Bool = false }
 
 // How far a pixel's middle is outside the bar. It's negative inside.
 fn Bar.outside(self, x: Int, y: Int) -> F64 {
   (px, py) = (F64(x) + 0.5 - @from.x, F64(y) + 0.5 - @from.y)
   (dx, dy) = (@to.x - @from.x, @to.y - @from.y)
-  t = ((px * dx + py * dy) / (dx * dx + dy * dy)).clamp(0.0, 1.0)
-  (px - dx * t).hypot(py - dy * t) - (@first + (@last - @first) * t)
+  along = (px * dx + py * dy) / (dx * dx + dy * dy)
+  t = along.clamp(0.0, 1.0)
+  radius = @first + (@last - @first) * t
+  if not @is_flat { return (px - dx * t).hypot(py - dy * t) - radius }
+  max((px - dx * along).hypot(py - dy * along) - radius, max(-along, along - 1.0) * dx.hypot(dy))
 }
 
 fn Bar.stroke(self) -> Stroke { Stroke { points: [@from, @to] } }
@@ -264,4 +268,16 @@ test "a dot is clean whichever way a stroke passes through it, even if the tap s
   (dx, dy) = (slide * angle.cos(), slide * angle.sin())
   tap = line([(first.from.x - dx, first.from.y - dy), (first.from.x + dx, first.from.y + dy)])
   expect_clean(first, second, [tap, second.stroke()], grid_error + 2.0 * slide)
+}
+
+// The same bar, with each end moved outward, or inward if its distance is negative.
+fn Bar.extended(self, back: F64, forth: F64) -> Bar {
+  length = @from.distance_to(@to)
+  Bar { ..self, from: @from.toward(@to, -back / length), to: @to.toward(@from, -forth / length) }
+}
+
+test "a bold t doesn't sprout if its crossbar's line runs 2 pixels past the ink" {
+  stem = through(90, 8.0, 8.0)
+  crossbar = Bar { ..through(0, 8.0, 8.0).extended(-28.0, -28.0), is_flat: true }
+  expect_clean(stem, crossbar, [stem.stroke(), crossbar.extended(2.0, 2.0).stroke()], 1.0)
 }
