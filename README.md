@@ -46,7 +46,7 @@ To watch a word being written in your terminal, build the demo with `stet build 
 
 ## How it works
 
-1. Each stroke's reach is measured about every two pixels, however close its points are, as the distance to its nearer edge. At a crossing it's taken from the stretches before and after.
+1. Each stroke's reach is measured about every two pixels, however close its points are, as the distance to its nearer edge. At a crossing it's taken from the stretches before and after, or on a short stroke, from the narrowest place between its tips.
 2. A round tip of that size runs along the strokes in order. A pixel's moment is when the tip first touches it.
 3. Ink that's out of reach, such as a serif or a soft edge, takes its moment from the ink that it's joined to.
 4. The pixels are sorted by moment, so a frame costs one binary search and the pixels that change.

@@ -61,8 +61,9 @@ fn cut(points: [Point], longest: F64, reach: F64) -> List<Piece> {
   if parts.is_empty() { [Piece { from, to: from, reach }] } else { parts }
 }
 
-// The distance to the nearer edge, at some distance along a stroke.
-data Reading { along: F64, room: F64 }
+// What's seen at some distance along a stroke. `room` is the distance to the nearer edge at the
+// side. `depth` is the distance to where the ink ends ahead or behind, if that's not much farther.
+data Reading { along: F64, room: F64, depth: F64 }
 
 fn measured(points: [Point], gauge: Gauge) -> List<Piece> {
   claim runs_through(result, points)
@@ -98,13 +99,15 @@ fn strides_of(parts: [Piece]) -> List<Stride> {
 }
 
 // Caps each reading at the nearest steady ones. It takes the wider of the one before and the one
-// after, since the other may be at a tapered tip.
+// after, since the other may be at a tapered end. A short stroke may have none but those, so no cap
+// is less than the stroke's waist.
 fn without_bulges(readings: [Reading]) -> List<F64> {
   steady = List.filled_by(readings.size, i => steady_room(readings, i))
+  least_cap = waist(readings)
   var caps = List.filled(readings.size, 0.0), before = 0.0, after = 0.0
   for i, room in steady {
     before = room else before
-    caps[i] = before
+    caps[i] = max(before, least_cap)
   }
 
   for i, room in reverse steady {
@@ -117,9 +120,11 @@ fn without_bulges(readings: [Reading]) -> List<F64> {
 
 // A reading is steady if the stroke doesn't get much narrower within that same distance of it. A
 // quarter allows for a pen that swells, but not for the edge of a stroke that crosses at more than
-// about 20 degrees. Returns the least room in that stretch.
+// about 20 degrees. A tip is never steady, since that stretch is cut short there. Returns the least
+// room in the stretch.
 fn steady_room(readings: [Reading], at: Size) -> F64? {
-  Reading { along, room } = readings[at]
+  if readings[at].is_in_tip() { return none }
+  Reading { along, room, depth: _ } = readings[at]
   window = room + 2.0 * spacing
   limit = 0.75 * room - 0.5  // The half is for an edge's jagged pixels.
   var least = room
@@ -134,6 +139,38 @@ fn steady_room(readings: [Reading], at: Size) -> F64? {
   }
 
   if least < limit { none } else { least }
+}
+
+// The least room between a stroke's two tips. On a very short stroke, they may overlap.
+fn waist(readings: [Reading]) -> F64 {
+  (first, last) = (tip_size(readings), readings.size - 1 - tip_size(readings.reversed()))
+  var least = F64.infinity()
+  for i in min(first, last)..=max(first, last) { least = min(least, readings[i].room) }
+  least
+}
+
+// Counts the readings at the start that are in the stroke's tip, or run on past it.
+fn tip_size(readings: [Reading]) -> Size {
+  // A look to the side says little at the very end, where it runs along a jagged edge.
+  inside = readings.find_where(reading => reading.depth > 1.5) else return 0
+  var at = inside
+  while at + 1 < readings.size and readings[at].tapers_from(readings[at + 1]) { at += 1 }
+
+  // A line that misses a hairline also starts off the ink, and the ink that it then finds is
+  // another stroke's. That ink is farther in than an overshoot would leave it, or wider than the
+  // line is long.
+  (first, last, room) = (readings[0], readings[readings.size - 1], readings[at].room)
+  overshoot = (readings[inside].along - first.along).abs() - readings[inside].depth
+  length = first.depth + (last.along - first.along).abs() + last.depth
+  if overshoot <= room / 2.0 + spacing and room <= length / 2.0 { at } else { 0 }
+}
+
+fn Reading.is_in_tip(self) -> Bool { @depth < @room }
+
+// Whether one round tip could have made both this reading and the next one in.
+fn Reading.tapers_from(self, inner: Reading) -> Bool {
+  (room, depth) = (@room + 0.75, @depth - 0.75)  // These allow for an edge's jagged pixels.
+  @is_in_tip() and depth > 0.0 and inner.room <= (room * room + depth * depth) / (2.0 * depth)
 }
 
 type Gauge { shape: read Shape, threshold: u8 }
@@ -154,8 +191,7 @@ fn Gauge.readings(self, strides: [Stride]) -> List<Reading> {
   for i, stride in strides {
     // One stride is too short to give an exact heading, so its neighbors count too.
     (behind, ahead) = (strides[max(i - 1, 0)].from, strides[min(i + 1, strides.size - 1)].to)
-    room = @room_beside(stride.middle(), behind, ahead)
-    readings.push(Reading { along: traveled + stride.length() / 2.0, room })
+    readings.push(@reading(traveled + stride.length() / 2.0, stride.middle(), behind, ahead))
     traveled += stride.length()
   }
 
@@ -164,10 +200,16 @@ fn Gauge.readings(self, strides: [Stride]) -> List<Reading> {
 
 // It's the nearer edge that counts, since a stroke that joins from one side hides the other. A line
 // that gets less than a pixel from `behind` to `ahead` has no heading, and is measured as a dot.
-fn Gauge.room_beside(self, at: Point, behind: Point, ahead: Point) -> F64 {
+fn Gauge.reading(self, along: F64, at: Point, behind: Point, ahead: Point) -> Reading {
   span = behind.distance_to(ahead)
-  if span < 1.0 { return @room_around(at) }
-  @room(at, (behind.y - ahead.y) / span, (ahead.x - behind.x) / span)
+  if span < 1.0 {
+    room = @room_around(at)
+    return Reading { along, room, depth: room }
+  }
+
+  (dx, dy) = ((ahead.x - behind.x) / span, (ahead.y - behind.y) / span)
+  room = @room(at, -dy, dx)
+  Reading { along, room, depth: @room(at, dx, dy, limit: room + spacing) }
 }
 
 // With a look every 15 degrees, one is within 1% of the shortest way to a straight edge.
@@ -181,10 +223,11 @@ fn Gauge.room_around(self, at: Point) -> F64 {
   least
 }
 
-// Looks both ways along a unit vector, half a pixel at a time, until it finds paper.
-fn Gauge.room(self, at: Point, dx: F64, dy: F64) -> F64 {
+// Looks both ways along a unit vector, half a pixel at a time, until it finds paper or the limit.
+fn Gauge.room(self, at: Point, dx: F64, dy: F64, limit: F64 = F64.infinity()) -> F64 {
   var distance = 0.0
-  while @is_ink(at.x + dx * distance, at.y + dy * distance)
+  while distance < limit
+      and @is_ink(at.x + dx * distance, at.y + dy * distance)
       and @is_ink(at.x - dx * distance, at.y - dy * distance) {
     distance += 0.5
   }

@@ -158,9 +158,13 @@ test "a reach ends at the edge of the picture, and doesn't look on into the next
   expect pieces([line([(x, y)])], solid(8, 8))[0][0].reach == reach
 }
 
-// Readings that are two pixels apart.
+// Readings that are two pixels apart, and far from the stroke's tips.
 fn readings_of(rooms: [F64]) -> List<Reading> {
-  List.filled_by(rooms.size, i => Reading { along: 2.0 * F64(i), room: rooms[i] })
+  List.filled_by(rooms.size, i => Reading {
+    along: 2.0 * F64(i),
+    room: rooms[i],
+    depth: rooms[i] + 2.0,
+  })
 }
 
 test "a jagged edge doesn't make a hairline take its reach at a crossing from a thick stretch" {
