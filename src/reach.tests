@@ -306,3 +306,9 @@ test "a short stroke's crossing is clean, wherever in or past its tips its line 
   expect_clean(short, long, strokes, grid_error)
   expect_clean(long, short, strokes.reversed(), grid_error)
 }
+
+test "a thin stroke doesn't sprout the end of a thick one that only just crosses it" {
+  thin = through(0, 1.5, 1.5)
+  thick = Bar { ..through(90, 16.0, 16.0).extended(0.0, -36.0), is_flat: true }
+  expect_clean(thin, thick, [thin.stroke(), thick.stroke()], 1.0)
+}
