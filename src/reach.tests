@@ -312,3 +312,15 @@ test "a thin stroke doesn't sprout the end of a thick one that only just crosses
   thick = Bar { ..through(90, 16.0, 16.0).extended(0.0, -36.0), is_flat: true }
   expect_clean(thin, thick, [thin.stroke(), thick.stroke()], 1.0)
 }
+
+test "a crossing is clean wherever the later stroke ends, and however thick it is" (seed: u64) {
+  set_time_limit(120s)
+  var rng = random.new(seed)
+  (radius, other_radius) = (between(edit rng, 1.0, 6.0), between(edit rng, 1.0, 20.0))
+  heading = rng.below(360)
+  first = through(heading, radius, radius)
+  whole = through(heading + 60 + rng.below(61), other_radius, other_radius)
+  overhang = between(edit rng, 0.0, 20.0)
+  second = Bar { ..whole.extended(0.0, overhang - 44.0), is_flat: each(false, true) }
+  expect_clean(first, second, [first.stroke(), second.stroke()], grid_error)
+}
