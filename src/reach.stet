@@ -61,9 +61,16 @@ fn cut(points: [Point], longest: F64, reach: F64) -> List<Piece> {
   if parts.is_empty() { [Piece { from, to: from, reach }] } else { parts }
 }
 
-// What's seen at some distance along a stroke. `room` is the distance to the nearer edge at the
-// side. `depth` is the distance to where the ink ends ahead or behind, if that's not much farther.
-data Reading { along: F64, room: F64, depth: F64 }
+// What's seen at some distance along a stroke.
+data Reading {
+  along: F64,
+  // The distance to the nearer edge at the side.
+  room: F64,
+  // The distance to where the ink ends ahead or behind, if that's not much farther.
+  depth: F64,
+  // Whether the ink runs on at the other side, so that the nearer edge may be another stroke's too.
+  is_joined: Bool,
+}
 
 fn measured(points: [Point], gauge: Gauge) -> List<Piece> {
   claim runs_through(result, points)
@@ -120,11 +127,11 @@ fn without_bulges(readings: [Reading]) -> List<F64> {
 
 // A reading is steady if the stroke doesn't get much narrower within that same distance of it. A
 // quarter allows for a pen that swells, but not for the edge of a stroke that crosses at more than
-// about 20 degrees. A tip is never steady, since that stretch is cut short there. Returns the least
-// room in the stretch.
+// about 20 degrees. A join is never steady, and nor is a tip, where that stretch is cut short.
+// Returns the least room in the stretch.
 fn steady_room(readings: [Reading], at: Size) -> F64? {
-  if readings[at].is_in_tip() { return none }
-  Reading { along, room, depth: _ } = readings[at]
+  Reading { along, room, depth: _, is_joined } = readings[at]
+  if is_joined or readings[at].is_in_tip() { return none }
   window = room + 2.0 * spacing
   limit = 0.75 * room - 0.5  // The half is for an edge's jagged pixels.
   var least = room
@@ -204,12 +211,25 @@ fn Gauge.reading(self, along: F64, at: Point, behind: Point, ahead: Point) -> Re
   span = behind.distance_to(ahead)
   if span < 1.0 {
     room = @room_around(at)
-    return Reading { along, room, depth: room }
+    return Reading { along, room, depth: room, is_joined: false }
   }
 
   (dx, dy) = ((ahead.x - behind.x) / span, (ahead.y - behind.y) / span)
   room = @room(at, -dy, dx)
-  Reading { along, room, depth: @room(at, dx, dy, limit: room + spacing) }
+  is_joined = @runs_on(at, -dy, dx, room) or @runs_on(at, dy, -dx, room)
+  Reading { along, room, depth: @room(at, dx, dy, limit: room + spacing), is_joined }
+}
+
+// Whether the ink goes on past `room` for more than a line that's off the middle would explain. One
+// that's a third of the way to an edge has twice as far to go to the other.
+fn Gauge.runs_on(self, at: Point, dx: F64, dy: F64, room: F64) -> Bool {
+  var distance = room
+  while @is_ink(at.x + dx * distance, at.y + dy * distance) {
+    if distance > 2.0 * room + 2.0 * spacing { return true }
+    distance += 0.5
+  }
+
+  false
 }
 
 // With a look every 15 degrees, one is within 1% of the shortest way to a straight edge.

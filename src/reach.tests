@@ -158,12 +158,13 @@ test "a reach ends at the edge of the picture, and doesn't look on into the next
   expect pieces([line([(x, y)])], solid(8, 8))[0][0].reach == reach
 }
 
-// Readings that are two pixels apart, and far from the stroke's tips.
+// Readings that are two pixels apart, and far from the stroke's tips and joins.
 fn readings_of(rooms: [F64]) -> List<Reading> {
   List.filled_by(rooms.size, i => Reading {
     along: 2.0 * F64(i),
     room: rooms[i],
     depth: rooms[i] + 2.0,
+    is_joined: false,
   })
 }
 
@@ -287,7 +288,7 @@ test "a bold t doesn't sprout if its crossbar's line runs 2 pixels past the ink"
 }
 
 // The seeds are fixed, because a long search does find flaws that aren't mended. In about one case
-// in 15,000, a jagged reading in a tip is taken for the stroke's waist. NOTES.md has more.
+// in 10,000, a jagged reading in a tip is taken for the stroke's waist. NOTES.md has more.
 test "a short stroke's crossing is clean, wherever in or past its tips its line ends" {
   set_time_limit(120s)
   var rng = random.new(u64(each(0..400)))
@@ -309,7 +310,8 @@ test "a short stroke's crossing is clean, wherever in or past its tips its line 
 
 test "a thin stroke doesn't sprout the end of a thick one that only just crosses it" {
   thin = through(0, 1.5, 1.5)
-  thick = Bar { ..through(90, 16.0, 16.0).extended(0.0, -36.0), is_flat: true }
+  (radius, overhang) = each((16.0, 8.0), (19.5, 13.5))
+  thick = Bar { ..through(90, radius, radius).extended(0.0, overhang - 44.0), is_flat: true }
   expect_clean(thin, thick, [thin.stroke(), thick.stroke()], 1.0)
 }
 
