@@ -27,3 +27,13 @@ fn Cross.mistakes(self) -> Int {
 test "the README's plus sign is written one bar at a time" {
   expect Cross { stem: 1, bar: 1, up: 2, down: 2, left: 2, right: 2 }.mistakes() == 0
 }
+
+test "every pixel of every small cross goes to the right stroke" {
+  set_time_limit(120s)
+  (stem, bar, up, down) = (each(1..=4), each(1..=4), each(1..=6), each(1..=6))
+  for left in 1..=6 {
+    for right in 1..=6 {
+      expect Cross { stem, bar, up, down, left, right }.mistakes() == 0
+    }
+  }
+}
