@@ -163,13 +163,13 @@ fn tip_size(readings: [Reading]) -> Size {
   var at = inside
   while at + 1 < readings.size and readings[at].tapers_from(readings[at + 1]) { at += 1 }
 
-  // A line that misses a hairline also starts off the ink, and the ink that it then finds is
-  // another stroke's. That ink is farther in than an overshoot would leave it, or wider than the
-  // line is long.
+  // What was passed over may be a hairline or a tiny arm, and the ink after it another stroke's. So
+  // it's a tip only if that ink is close by, is longer than it's wide, and isn't itself tiny.
   (first, last, room) = (readings[0], readings[readings.size - 1], readings[at].room)
   overshoot = (readings[inside].along - first.along).abs() - readings[inside].depth
   length = first.depth + (last.along - first.along).abs() + last.depth
-  if overshoot <= room / 2.0 + spacing and room <= length / 2.0 { at } else { 0 }
+  is_tip = overshoot <= room / 2.0 + spacing and spacing < room <= length / 2.0 - spacing
+  if is_tip { at } else { 0 }
 }
 
 fn Reading.is_in_tip(self) -> Bool { @depth < @room }

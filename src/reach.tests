@@ -288,7 +288,7 @@ test "a bold t doesn't sprout if its crossbar's line runs 2 pixels past the ink"
 }
 
 // The seeds are fixed, because a long search does find flaws that aren't mended. In about one case
-// in 10,000, a jagged reading in a tip is taken for the stroke's waist. NOTES.md has more.
+// in 5,000, a jagged reading in a tip is taken for the stroke's waist. NOTES.md has more.
 test "a short stroke's crossing is clean, wherever in or past its tips its line ends" {
   set_time_limit(120s)
   var rng = random.new(u64(each(0..400)))
