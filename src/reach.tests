@@ -326,3 +326,13 @@ test "a crossing is clean wherever the later stroke ends, and however thick it i
   second = Bar { ..whole.extended(0.0, overhang - 44.0), is_flat: each(false, true) }
   expect_clean(first, second, [first.stroke(), second.stroke()], grid_error)
 }
+
+// A line that's off the ink at both ends, and finds some in the middle, could be an overshoot.
+test "a hairline that's too faint to measure doesn't take the stem that it crosses as its own" {
+  (heading, radius, arm) =
+    each((each(80, 85, 90), each(8.0, 12.0), each(4.0, 8.0)), (50, 6.0, 24.0))
+  half = radius / F64(heading).to_radians().sin() + arm
+  hairline = through(0, -0.05, -0.05).extended(half - 44.0, half - 44.0)
+  stem = through(heading, radius, radius)
+  expect_clean(hairline, stem, [hairline.stroke(), stem.stroke()], grid_error)
+}
