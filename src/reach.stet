@@ -16,6 +16,9 @@ const spacing = 2.0
 // Just over a pixel's diagonal, so that a pen that flickers between two pixels takes no stride.
 const shortest_stride = 1.5
 
+// Faint ink that goes on for longer than this is a hairline, and not just the edge of a stroke.
+const soft_edge = 1.5
+
 // Just over half a pixel's diagonal, so that a line reaches each pixel that it passes over.
 const least_reach = 0.75
 
@@ -70,6 +73,8 @@ data Reading {
   depth: F64,
   // Whether the ink runs on at the other side, so that the nearer edge may be another stroke's too.
   is_joined: Bool,
+  // Whether the line is on bare paper here, without even ink that's too faint to measure.
+  is_bare: Bool,
 }
 
 fn measured(points: [Point], gauge: Gauge) -> List<Piece> {
@@ -130,7 +135,7 @@ fn without_bulges(readings: [Reading]) -> List<F64> {
 // about 20 degrees. A join is never steady, and nor is a tip, where that stretch is cut short.
 // Returns the least room in the stretch.
 fn steady_room(readings: [Reading], at: Size) -> F64? {
-  Reading { along, room, depth: _, is_joined } = readings[at]
+  Reading { along, room, depth: _, is_joined, is_bare: _ } = readings[at]
   if is_joined or readings[at].is_in_tip() { return none }
   window = room + 2.0 * spacing
   limit = 0.75 * room - 0.5  // The half is for an edge's jagged pixels.
@@ -168,7 +173,8 @@ fn tip_size(readings: [Reading]) -> Size {
   (first, last, room) = (readings[0], readings[readings.size - 1], readings[at].room)
   overshoot = (readings[inside].along - first.along).abs() - readings[inside].depth
   length = first.depth + (last.along - first.along).abs() + last.depth
-  is_tip = overshoot <= room / 2.0 + spacing and spacing < room <= length / 2.0 - spacing
+  longest_overshoot = if first.is_bare { room / 2.0 + spacing } else { soft_edge }
+  is_tip = overshoot <= longest_overshoot and spacing < room <= length / 2.0 - spacing
   if is_tip { at } else { 0 }
 }
 
@@ -208,16 +214,16 @@ fn Gauge.readings(self, strides: [Stride]) -> List<Reading> {
 // It's the nearer edge that counts, since a stroke that joins from one side hides the other. A line
 // that gets less than a pixel from `behind` to `ahead` has no heading, and is measured as a dot.
 fn Gauge.reading(self, along: F64, at: Point, behind: Point, ahead: Point) -> Reading {
-  span = behind.distance_to(ahead)
+  (span, is_bare) = (behind.distance_to(ahead), @ink_at(at.x, at.y) == 0)
   if span < 1.0 {
     room = @room_around(at)
-    return Reading { along, room, depth: room, is_joined: false }
+    return Reading { along, room, depth: room, is_joined: false, is_bare }
   }
 
   (dx, dy) = ((ahead.x - behind.x) / span, (ahead.y - behind.y) / span)
   room = @room(at, -dy, dx)
   is_joined = @runs_on(at, -dy, dx, room) or @runs_on(at, dy, -dx, room)
-  Reading { along, room, depth: @room(at, dx, dy, limit: room + spacing), is_joined }
+  Reading { along, room, depth: @room(at, dx, dy, limit: room + spacing), is_joined, is_bare }
 }
 
 // Whether the ink goes on past `room` for more than a line that's off the middle would explain. One
@@ -255,10 +261,12 @@ fn Gauge.room(self, at: Point, dx: F64, dy: F64, limit: F64 = F64.infinity()) ->
   max(distance - 0.25, 0.0)
 }
 
-fn Gauge.is_ink(self, x: F64, y: F64) -> Bool {
+fn Gauge.is_ink(self, x: F64, y: F64) -> Bool { @ink_at(x, y) >= @threshold }
+
+fn Gauge.ink_at(self, x: F64, y: F64) -> u8 {
   (width, height) = (@shape.width, @shape.height)
-  if not (0.0 <= x < F64(width) and 0.0 <= y < F64(height)) { return false }
-  @shape.ink[y.to_int_clamped(0, height) * width + x.to_int_clamped(0, width)] >= @threshold
+  if not (0.0 <= x < F64(width) and 0.0 <= y < F64(height)) { return 0 }
+  @shape.ink[y.to_int_clamped(0, height) * width + x.to_int_clamped(0, width)]
 }
 
 // The pieces are the stroke's line, and have its reach if it gave one.

@@ -165,6 +165,7 @@ fn readings_of(rooms: [F64]) -> List<Reading> {
     room: rooms[i],
     depth: rooms[i] + 2.0,
     is_joined: false,
+    is_bare: false,
   })
 }
 
