@@ -260,7 +260,8 @@ fn dot(radius: F64) -> Bar {
 }
 
 test "a starting dot doesn't sprout along a slanted stroke that's drawn through it" {
-  (first, second) = (dot(12.0), through(45, 12.0, 12.0))
+  (radius, heading) = each((12.0, 45), (32.0, 22))
+  (first, second) = (dot(radius), through(heading, radius, radius))
   expect_clean(first, second, [Stroke { points: [first.from] }, second.stroke()], 1.25)
 }
 
@@ -336,4 +337,23 @@ test "a hairline that's too faint to measure doesn't take the stem that it cross
   hairline = through(0, -0.05, -0.05).extended(half - 44.0, half - 44.0)
   stem = through(heading, radius, radius)
   expect_clean(hairline, stem, [hairline.stroke(), stem.stroke()], grid_error)
+}
+
+// These are from a bar that's 6 pixels wide. Its first look to the side runs along a stem's edge.
+test "a line that starts at the edge of a later stroke takes no reach from that edge" {
+  var readings = readings_of([8.25] + List.filled(8, 50.25) + List.filled(8, 2.75))
+  readings[0].depth = 3.75
+  expect without_bulges(readings).all(reach => reach == 2.75)
+}
+
+// This would run out of time if each reading looked all the way along the line.
+test "a line that's 200,000 pixels long is measured promptly" {
+  set_time_limit(30s)
+  parts = pieces([line([(0.0, 2.5), (200_000.0, 2.5)])], solid(200_000, 5))[0]
+  expect parts.all(piece => piece.reach == 2.25)
+}
+
+test "a line over bare paper keeps the least reach where it crosses another stroke" {
+  shape = inked([through(each(45..=90), 12.0, 12.0)])
+  expect pieces([through(0, 1.0, 1.0).stroke()], shape)[0].all(piece => piece.reach == 0.75)
 }
