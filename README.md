@@ -36,7 +36,7 @@ fn main() {
 | `Timeline(shape, strokes, pace)` | Times every ink pixel. `pace` is optional. Like `Shape`, it fails with a `Problem` that says what's wrong. |
 | `timeline.timing_at(x, y)` | A pixel's stroke and moment, or none for paper. |
 | `timeline.dabs`, `.duration()` | The sorted list of ink pixels, and the lesson's length. |
-| `timeline.stray_count` | How many ink pixels no stroke leads to. More than a few means that a stroke is missing. |
+| `timeline.stray_count` | How many ink pixels no stroke leads to. More than a few means that a stroke is missing. A missing stroke that touches another isn't counted. |
 | `player.advance(elapsed)`, `.seek(moment)` | Plays on, or jumps either way. `elapsed` can't be negative. |
 | `player.picture` | The current frame, laid out like the shape's ink. |
 | `player.painted()`, `.erased()` | What the latest of those calls changed, for a canvas of your own. Read them after each call. |
@@ -51,7 +51,7 @@ To watch a word being written in your terminal, build the demo with `stet build 
 3. Ink that's out of reach, such as a serif or a soft edge, takes its moment from the ink that it's joined to.
 4. The pixels are sorted by moment, so a frame costs one binary search and the pixels that change.
 
-Crossings are cleanest when the lines follow the middle of the ink. A line that's off center can leave a notch in its stroke until the later one fills it, and can let an earlier stroke sprout into it, each by about twice the line's error. Where two square ends meet, a corner may go to the wrong stroke. A thin stroke that crosses a much thicker one at under 20 degrees can bulge there, unless you give it a `reach`.
+Crossings are cleanest when the lines follow the middle of the ink. A line that's off center can leave a notch in its stroke until the later one fills it, and can let an earlier stroke sprout into it, each by about twice the line's error. Where two square ends meet, a corner may go to the wrong stroke. A thin stroke that crosses a much thicker one at under 20 degrees can bulge there, unless you give it a `reach`. Give one too for a stroke that's less than half as dark as the rest, or a line that shakes by a pixel or more from point to point. Lines that are closely spaced, rounded to whole pixels, or run a little past their ink need no cleaning up.
 
 bench/main.stet times a looped letter whose side is its argument. On one core:
 
@@ -60,6 +60,8 @@ bench/main.stet times a looped letter whose side is its argument. On one core:
 | 256 × 256 | 20,000 | 1 ms | 0.03 ms |
 | 1024 × 1024 | 309,000 | 14 ms | 1 ms |
 | 16384 × 16384 | 78 million | 4 to 6 s, and 2.6 GB | 55 ms |
+
+Time also grows in proportion to the number of points, and measuring takes about 70 bytes for each pixel of a line's length.
 
 ## What's proved
 
@@ -88,6 +90,8 @@ The proofs stop at the geometry. In them, "within reach", the moment of a touch 
   | Centered lines, with round, flat or square ends | 1.25 pixels |
   | The same, where square ends meet at a corner | That, and 21% of the stroke's width |
   | Lines that are off the middle by a tenth of the stroke's width | That 1.25, and twice the line's error |
+- That harder crossings of two bars are clean to within 1.75 pixels: lines from a tablet, a later stroke that ends at the crossing, a dot with a stroke through it (plus the length of its slide, if the tap slid), and 800 short strokes whose lines run into or past their tips. A longer search of those last finds a worse flaw in about one case in 5,000. Crosses whose bars are 1 to 4 pixels wide, with arms of 1 to 6, are exact.
+- That closely spaced points and very long lines don't make it slow.
 - Which moment goes to ink that's out of reach, which is compared with a plain version, and `stray_count`.
 - The pencil's position and pace, that it takes a stroke's points in order, and that it's at the ink that it reaches.
 - Which points are too far away, which lessons are too long, and which `Problem` a bad stroke gets.
