@@ -101,13 +101,16 @@ test "a sweep looks at every pixel that a segment touches" (seed: u64) {
     limit = middle_of(rng.below(shape.width), rng.below(shape.height))
     reach = [from.distance_to(limit), (to.y - limit.y).abs(), 3.0 * rng.float()][rng.below(3)]
     segment = Segment { from, to, reach, start: 0.0, end: 1.0 }
+
+    // A millionth of a tiny segment is less than these floats can tell apart.
+    slack = max(1e-6, 1e-12 / from.distance_to(to))
     (top, bottom) = rows_near(shape, segment)
     for y in 0..shape.height {
       (first, end) = columns_near(shape, segment, y)
       for x in 0..shape.width {
         if first_touch(segment, middle_of(x, y)) is some(fraction) {
           expect top <= y < bottom and first <= x < end
-          expect -1e-6 <= fraction <= 1.0 + 1e-6
+          expect -slack <= fraction <= 1.0 + slack
         }
       }
     }
