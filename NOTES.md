@@ -1,27 +1,27 @@
 # Notes
 
 ## Open questions
-- **How close to the middle will the teacher's lines be?** Rule 4 holds to about a pixel only for centered lines. A line that's off the middle leaves a strip of its stroke out of reach, and an earlier stroke can sprout into that strip, by about twice the line's error. If lines are traced by hand on thick letters, they may need centering first. The package doesn't do that, since an off-center line looks just like a centered one beside a later pass, as on the stem of an n. A line that shakes by a pixel either way, at many points to the pixel, needs smoothing first too, or it can sprout as far as the crossing is wide.
-- **Must rule 4 hold where the ink alone doesn't show whose it is?** Each stroke is measured without looking at the others' lines, which leaves the cases below. A given reach mends all but the last. The alternative is to measure the strokes together, or to have the teacher give each one's width.
-  - A thin stroke that crosses a thick one at under 20 degrees looks like a pen that swells. It takes up to the thick one's whole width there.
-  - A short stroke's tips can be misjudged, by up to half its width. That's about one in 5,000 of those whose lines run into their tips, and a thin stroke that sticks out only 1 to 3 pixels from a stubby later one.
-  - Where two square ends meet, a corner can go to the wrong stroke, by about a fifth of its width.
-- **Is all of a letter's ink about equally dark?** Here it's taken to be, apart from soft edges. A stroke that's less than half as dark as the darkest pixel gets the least reach, so a stroke that crosses it can sprout by half its width. For scans of pencil, the alternative is to judge each stroke by the ink under its own line.
-- **Will lessons come from anyone but a teacher?** Nothing limits the length of a line but the lesson's 49 days, and that's checked after measuring. 10,000 points that zigzag across a picture 1000 pixels wide take 700 MB.
-- **How far is a stroke's "reach"?** SPEC.md doesn't say, and gives only shapes and center lines as input. Here it's measured from the ink, as the distance from the line to the stroke's nearer edge, unless the caller gives one. A reach that's given too wide does take bits of a later stroke, because the rule that the earlier stroke wins comes first.
-- **What form is a "filled letter shape"?** Here it's a picture, with a byte of ink for each pixel. Filling a font's outlines is the caller's job.
-- **When does ink appear that no stroke leads to,** such as a speck, or a dot that the teacher forgot? Here it's kept, and appears as the last stroke ends. A forgotten stroke that touches another, such as a t's crossbar, appears with that one, and isn't reported.
+None.
 
 ## Rules that must always hold
-1. The last frame is exactly the letter that I gave.
+Rules 1 to 7 hold for a word's lesson as they do for a letter's.
+
+1. The last frame is exactly the letter that I gave. For a text, it's exactly my letters, left to right by their steps, with their baselines level and the darker ink where they overlap.
 2. Ink never disappears while the lesson plays forward.
-3. A pixel within reach of two strokes belongs to the earlier one, and where a stroke crosses itself, to the earlier pass.
-4. A crossing doesn't sprout bits of a stroke that hasn't been written yet.
+3. A pixel within reach of two strokes belongs to the earlier one, whichever letters they're from, and where a stroke crosses itself, to the earlier pass.
+4. A crossing doesn't sprout bits of a stroke that hasn't been written yet. This rule has limits, which README.md gives, and rule 3 comes first.
 5. Seeking to a moment shows the same picture as playing up to it.
 6. Playing paints only the pixels that have just come due, each of them once.
 7. No ink appears while the pencil is lifted.
+8. A letter that no neighbor overlaps, reaches or joins is revealed just as it is alone: each pixel at the same point of the same stroke, to within a millisecond.
 
 ## Other rules
+- Lessons come only from teachers. So nothing limits the length of a line but the lesson's 49 days, and that's checked after measuring. 10,000 points that zigzag across a picture 1000 pixels wide take 700 MB.
+- Lines are taken as given. The package doesn't center or smooth them.
+- A letter's ink is taken to be about equally dark, apart from soft edges.
+- A letter's shape is a picture, with a byte of ink for each pixel. Filling a font's outlines is the caller's job.
+- A stroke's reach is the distance from its line to its nearer edge, unless the caller gives one. It's measured on its own letter's shape, without looking at the other strokes' lines.
+- Ink that no stroke leads to is stray. It's kept, and appears as its letter's last stroke ends. A forgotten stroke that touches another appears with that one, and isn't reported.
 - A lesson begins and ends with a lift, so its first frame is blank and its last is held for a moment.
 - While it's lifted between strokes, the pencil glides straight from the end of one to the start of the next.
 - Moments are rounded up to whole milliseconds, and a pace's `lift` and `dot` are rounded down. A lift has to be at least 1 ms.
@@ -35,3 +35,16 @@
 - A letter needs at least one stroke, even if its shape is blank. A stroke that adds no ink is still drawn by the pencil.
 - A point may be off the picture by up to the picture's longer side. One that's farther is refused, as being in the wrong units.
 - A shape has at most 2^32 pixels, and a lesson lasts at most 2^32 - 1 ms (49 days), since both are kept in 32 bits.
+
+### Alphabets and texts
+- A letter has one code point, a baseline from 0 to its height, a step of at least 1 (by default its width), and a count of last strokes that wait (by default none, and never its first). A space's step is at least 1.
+- An alphabet is refused for a number out of range, a repeated character, a letter for the space, or malformed strokes. The first letter at fault is named. An alphabet may have no letters.
+- Only U+0020 is a space. A tab, a line break or a combining accent needs a letter of its own.
+- Each space adds its step, except at the text's ends. The picture is just big enough for the letters' pictures.
+- A text is refused if it has no letters, has a character that the alphabet lacks (the first is named), or is past the limits on a shape or a lesson. That's decided before its picture is made.
+- A word's letters are written in turn, and then its waiting strokes, in the same order, before the next word.
+- In a joined-up alphabet, the pencil stays down if a letter's last stroke that doesn't wait ends at most 2 pixels from where the word's next letter starts. It goes straight across at its usual speed, with the reach that the first part ended with.
+- Joined strokes count as one, so a pace's `dot` is the least time for the whole of it, and not for each part. A part starts and ends as the pencil passes, rounded up to a whole millisecond, and the last part ends as the pencil lifts.
+- A pixel that no stroke reaches follows the letter that's darkest there, or the first in the text of those that tie. It appears at the same point of the same stroke as when that letter is alone. If it's stray there, it counts as stray, and appears as that letter's last stroke ends, even if that one waits.
+- For each letter of a text, the caller is told its picture's top left corner, when its first stroke starts, and when its last stroke that doesn't wait ends.
+- A text takes time in proportion to its picture and points.
