@@ -3,6 +3,7 @@
 
 pub module
 
+import ./src/alphabet
 import ./src/player
 import ./src/problem
 import ./src/route
@@ -22,6 +23,11 @@ pub type Problem = problem.Problem
 pub type Timeline = timeline.Timeline
 pub type Timing = timeline.Timing
 pub type Dab = timeline.Dab
+
+// Letters that are prepared once, for any text.
+pub type Letter = alphabet.Letter
+pub type Alphabet = alphabet.Alphabet
+pub type AlphabetProblem = problem.AlphabetProblem
 
 // Playback.
 pub type Player = player.Player

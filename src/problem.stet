@@ -24,3 +24,27 @@ Problem is Shown {
     }
   }
 }
+
+// Why an alphabet was refused. A case's character is that of the first letter at fault.
+pub type AlphabetProblem =
+  | bad_space_step
+  | letter_for_space
+  | repeated(Char)
+  | bad_strokes(Char, Problem)
+  | bad_baseline(Char)
+  | bad_step(Char)
+  | bad_waiting(Char)
+
+AlphabetProblem is Shown {
+  fn text(self) -> Text {
+    match self {
+      :bad_space_step => "a space needs a step of at least 1"
+      :letter_for_space => "' ' can't have a letter, since it separates words"
+      :repeated(c) => "'{c}' has more than one letter"
+      :bad_strokes(c, problem) => "in '{c}', {problem}"
+      :bad_baseline(c) => "'{c}' needs a baseline from 0 to its height"
+      :bad_step(c) => "'{c}' needs a step of at least 1"
+      :bad_waiting(c) => "'{c}' needs a count of waiting strokes from 0 to all but its first"
+    }
+  }
+}
