@@ -48,3 +48,15 @@ AlphabetProblem is Shown {
     }
   }
 }
+
+// Why an alphabet can't spell a text. The character is the first one that it lacks.
+pub type TextProblem = no_letters | missing(Char)
+
+TextProblem is Shown {
+  fn text(self) -> Text {
+    match self {
+      :no_letters => "a text needs at least one letter"
+      :missing(c) => "the alphabet has no '{c}'"
+    }
+  }
+}

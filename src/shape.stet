@@ -7,6 +7,9 @@ pub const max_pixels = 1 << 32
 
 pub type Side = Int where 1 <= it <= max_pixels
 
+// Where a letter's picture has its top left corner, in the picture of a whole text.
+pub data Corner { x: u32 = 0, y: u32 = 0 }
+
 // `ink` has a byte for each pixel, row by row from the top left. 0 is bare paper and 255 is solid
 // ink, and the values between them are for smooth edges.
 pub type Shape { pub readonly width: Side, pub readonly height: Side, pub readonly ink: List<u8> }
