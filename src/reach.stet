@@ -4,11 +4,12 @@
 // measured, since a look to the side runs on down the other stroke. So there it's taken from the
 // steady stretches before and after.
 
-import ./shape { Shape }
+import ./shape { Corner, Shape }
 import ./stroke { Point, Stroke }
 
-// A straight part of a stroke, with one reach.
-pub data Piece { from: Point, to: Point, reach: F64 }
+// A straight part of a stroke, with one reach. Its ends are measured from `origin`, its letter's
+// corner. Adding that to them would round them, and change which pixels are just within reach.
+pub data Piece { from: Point, to: Point, reach: F64, origin: Corner = Corner {} }
 
 // The longest piece of a measured line, in pixels.
 const spacing = 2.0
@@ -281,6 +282,7 @@ spec fn runs_through(parts: [Piece], points: [Point]) -> Bool {
   parts.size > 0
     and points.size > 0
     and is_chain(parts, points[0], parts[parts.size - 1].to)
+    and (every piece in parts { piece.origin == Corner {} })
     and every point in points {
       is_at(points[0], point) or any piece in parts { is_at(piece.to, point) }
     }

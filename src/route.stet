@@ -2,6 +2,7 @@
 
 import ./problem { Problem }
 import ./reach { Piece }
+import ./shape { Corner }
 import ./stroke { Point }
 
 // Moments are kept as milliseconds since the lesson began.
@@ -20,7 +21,14 @@ pub data Pencil { at: Point, is_down: Bool, stroke: Int }
 
 // A piece with its times. The pencil leaves `from` at `start` and arrives at `to` at `end`,
 // which are in ticks, with their fractions.
-pub data Segment { from: Point, to: Point, reach: F64, start: F64, end: F64 }
+pub data Segment {
+  from: Point,
+  to: Point,
+  reach: F64,
+  origin: Corner = Corner {},
+  start: F64,
+  end: F64,
+}
 
 // One stroke's part of the route. The pencil is on the paper from `down` to `up`, including both.
 pub data Leg { down: Tick, up: Tick, segments: List<Segment> }
@@ -66,10 +74,10 @@ fn time_segments(pieces: [Piece], down: Tick, pixels_per_second: F64) -> List<Se
 
   var segments = List<Segment>(), start = F64(down), length = 0.0
   for piece in pieces {
-    Piece { from, to, reach } = piece
+    Piece { from, to, reach, origin } = piece
     length += from.distance_to(to)
     end = F64(down) + length * 1000.0 / pixels_per_second
-    segments.push(Segment { from, to, reach, start, end })
+    segments.push(Segment { from, to, reach, origin, start, end })
     start = end
   }
 
@@ -106,10 +114,15 @@ pub fn Route.pencil_at(self, moment: Duration) -> Pencil {
 
 // Before the stroke this is its first point, and after it, its last.
 fn Leg.point_at(self, now: F64) -> Point {
-  segment = @segments.get(@segments.partition_point(each => each.end <= now))
-    else return @segments[@segments.size - 1].to
-  if now <= segment.start { return segment.from }
-  segment.from.toward(segment.to, (now - segment.start) / (segment.end - segment.start))
+  segment = @segments[min(@segments.partition_point(each => each.end <= now), @segments.size - 1)]
+  at = segment.point_at(now)
+  Point { x: at.x + F64(segment.origin.x), y: at.y + F64(segment.origin.y) }
+}
+
+fn Segment.point_at(self, now: F64) -> Point {
+  if now >= @end { return @to }
+  if now <= @start { return @from }
+  @from.toward(@to, (now - @start) / (@end - @start))
 }
 
 pub spec fn Pace.is_possible(self) -> Bool {
@@ -123,5 +136,10 @@ pub spec fn Route.is_down(self, tick: Int) -> Bool {
 pub spec fn Leg.spans(self, moment: Duration) -> Bool { @down * 1ms <= moment <= @up * 1ms }
 
 pub spec fn pieces_of(segments: [Segment]) -> [Piece] {
-  segments.map(each => Piece { from: each.from, to: each.to, reach: each.reach })
+  segments.map(each => Piece {
+    from: each.from,
+    to: each.to,
+    reach: each.reach,
+    origin: each.origin,
+  })
 }

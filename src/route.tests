@@ -72,3 +72,11 @@ test "a lesson may last to the last millisecond of its clock" {
   expect route_of(dot, Pace { dot: longest }).end == Tick.max_value()
   expect route_of(dot, Pace { dot: longest + 1ms }) fails :too_long
 }
+
+test "the pencil is where each piece's origin puts it" {
+  piece = Piece { from: Point { x: 0.0, y: 1.0 }, to: Point { x: 20.0, y: 1.0 }, reach: 1.0 }
+  route = Route([[piece], [Piece { ..piece, origin: Corner { x: 30, y: 8 } }]], Pace {})
+  expect route.pencil_at(800ms).at == Point { x: 25.0, y: 5.0 }
+  expect route.pencil_at(1100ms).at == Point { x: 40.0, y: 9.0 }
+  expect route.pencil_at(1h).at == Point { x: 50.0, y: 9.0 }
+}

@@ -96,7 +96,8 @@ inline fn sweep_row(
 inline fn moment_of_touch(leg: Leg, segment: Segment, x: Int, y: Int) -> Tick? {
   claim if result is some(moment) { leg.down <= moment <= leg.up }
 
-  fraction = try first_touch(segment, Point { x: F64(x) + 0.5, y: F64(y) + 0.5 })
+  middle = Point { x: F64(x - segment.origin.x) + 0.5, y: F64(y - segment.origin.y) + 0.5 }
+  fraction = try first_touch(segment, middle)
 
   // Rounding up keeps the ink from running ahead of the pencil. The clamp keeps a rounding error
   // from moving a pixel into a lift.
@@ -128,15 +129,15 @@ fn first_touch(segment: Segment, point: Point) -> F64? {
 
 // The ranges of rows, and of columns in a row, that a sweep looks at.
 fn rows_near(shape: Shape, segment: Segment) -> (Size, Size) {
-  Segment { from, to, reach, .. } = segment
-  pixels_between(min(from.y, to.y) - reach, max(from.y, to.y) + reach, shape.height)
+  Segment { from, to, reach, origin, .. } = segment
+  pixels_between(min(from.y, to.y) - reach, max(from.y, to.y) + reach, origin.y, shape.height)
 }
 
 fn columns_near(shape: Shape, segment: Segment, y: Int) -> (Size, Size) {
   claim result.0 <= shape.width and result.1 <= shape.width
 
-  (left, right) = row_bounds(segment, F64(y) + 0.5)
-  pixels_between(left, right, shape.width)
+  (left, right) = row_bounds(segment, F64(y - segment.origin.y) + 0.5)
+  pixels_between(left, right, segment.origin.x, shape.width)
 }
 
 // Returns a left and a right limit for what the segment reaches at the height y. They're tight for
@@ -156,11 +157,11 @@ fn row_bounds(segment: Segment, y: F64) -> (F64, F64) {
   (min(a, b) - half_chord, max(a, b) + half_chord)
 }
 
-// Returns the range of pixels whose middles lie between two positions, cut to the picture. It errs
-// on the wide side, so that only `first_touch` decides a close case.
-fn pixels_between(low: F64, high: F64, size: Size) -> (Size, Size) {
-  slack = 1.0 / 64.0
-  ((low + 0.5 - slack).to_int_clamped(0, size), (high + 0.5 + slack).to_int_clamped(0, size))
+// Returns the range of pixels whose middles lie between two distances from an origin, cut to the
+// picture. It errs on the wide side, so that only `first_touch` decides a close case.
+fn pixels_between(low: F64, high: F64, origin: u32, size: Size) -> (Size, Size) {
+  (shift, slack) = (F64(origin) + 0.5, 1.0 / 64.0)
+  ((low + shift - slack).to_int_clamped(0, size), (high + shift + slack).to_int_clamped(0, size))
 }
 
 // When a segment's tip first covers a pixel, if it does. This is what "within reach" means in the

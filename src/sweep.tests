@@ -1,6 +1,8 @@
 import random
 import ./helpers { line, route_of, random_letter, solid }
+import ./reach { Piece }
 import ./route { Pace }
+import ./shape { Corner }
 import ./stroke { Stroke }
 
 // Returns each pixel's moment, or 0 if it wasn't reached.
@@ -127,4 +129,19 @@ fn middle_of(x: Int, y: Int) -> Point { Point { x: F64(x) + 0.5, y: F64(y) + 0.5
 test "a moment is rounded up, so that ink is never ahead of the pencil" {
   route = route_of([line([(0.0, 0.5), (3.0, 0.5)], 0.25)], Pace {})
   expect swept(solid(3, 1), route) == [403, 413, 423]
+}
+
+// Tenths aren't exact, so a pixel that's at the limit on paper may round to either side of it.
+test "a piece reaches the same pixels at the same moments, wherever its origin is" (seed: u64) {
+  var rng = random.new(seed)
+  tenths = List.filled_by(4, _ => F64(rng.below(60)) / 10.0)
+  from = Point { x: tenths[0], y: tenths[1] }
+  to = each(from, Point { ..from, x: tenths[2] }, Point { x: tenths[2], y: tenths[3] })
+  piece = Piece { from, to, reach: F64(1 + rng.below(20)) / 10.0 }
+  origin = Corner { x: u32(rng.below(300)), y: u32(rng.below(40)) }
+  wide = solid(origin.x + 6, origin.y + 6)
+  moved = swept(wide, Route([[Piece { ..piece, origin }]], Pace {}))
+  for i, moment in swept(solid(6, 6), Route([[piece]], Pace {})) {
+    expect moved[(origin.y + i / 6) * wide.width + origin.x + i % 6] == moment
+  }
 }
