@@ -21,6 +21,9 @@ pub data Letter {
 pub data Glyph { shape: Shape, strokes: List<List<Piece>>, baseline: Int, step: Int, waiting: Int }
   where 0 <= baseline <= shape.height and step >= 1 and 0 <= waiting < strokes.size
 
+// If none of its strokes wait, this is their number.
+pub fn Glyph.first_waiting(self) -> Int { @strokes.size - @waiting }
+
 pub type Alphabet {
   glyphs: Map<Char, Glyph>,
   pub readonly space_step: Int,

@@ -1,0 +1,76 @@
+// The order that a text's strokes are written in, and where the pencil stays down between letters.
+
+import ./layout { Placed }
+import ./reach { Piece }
+import ./stroke { Point }
+
+// The longest way across from one letter to the next, in pixels.
+const longest_link = 2.0
+
+// Where one of a letter's strokes went: it's the pieces first..end of one of the text's strokes.
+pub data Part { stroke: Size, first: Size, end: Size }
+
+pub type Order {
+  pub readonly strokes: List<List<Piece>>,
+  // For each letter, a part for each of its own strokes.
+  pub readonly parts: List<List<Part>>,
+}
+
+pub fn Order.new(letters: [Placed], is_joined_up: Bool) -> Order {
+  var order = Order { strokes: [], parts: List.filled(letters.size, List<Part>()) }, word_start = 0
+  for end in 1..=letters.size {
+    if end == letters.size or letters[end].position > letters[end - 1].position + 1 {
+      order.add_word(letters, word_start, end, is_joined_up)
+      word_start = end
+    }
+  }
+
+  order
+}
+
+fn Order.add_word(edit self, letters: [Placed], first: Int, end: Int, is_joined_up: Bool) {
+  for i in first..end {
+    for own in 0..letters[i].glyph.first_waiting() {
+      if is_joined_up
+          and own == 0
+          and i > first
+          and link(letters[i - 1], letters[i]) is some(piece) {
+        @strokes[@strokes.size - 1].push(piece)
+      } else {
+        @strokes.push([])
+      }
+
+      @draw(letters, i, own)
+    }
+  }
+
+  for i in first..end {
+    for own in letters[i].glyph.first_waiting()..letters[i].glyph.strokes.size {
+      @strokes.push([])
+      @draw(letters, i, own)
+    }
+  }
+}
+
+// Adds one of a letter's own strokes to the end of the latest stroke.
+fn Order.draw(edit self, letters: [Placed], i: Int, own: Int) {
+  stroke = @strokes.size - 1
+  edit pieces = @strokes[stroke]
+  first = pieces.size
+  for piece in letters[i].glyph.strokes[own] {
+    pieces.push(Piece { ..piece, origin: letters[i].corner })
+  }
+
+  @parts[i].push(Part { stroke, first, end: pieces.size })
+}
+
+// Returns the way across from one letter to the next, if it's short enough. It's measured from the
+// first one's corner, so that a pair of letters joins in the same way wherever it is in the text.
+fn link(before: Placed, after: Placed) -> Piece? {
+  stroke = before.glyph.strokes[before.glyph.first_waiting() - 1]
+  (last, start) = (stroke[stroke.size - 1], after.glyph.strokes[0][0].from)
+  (right, down) = (Int(after.corner.x) - before.corner.x, Int(after.corner.y) - before.corner.y)
+  to = Point { x: start.x + F64(right), y: start.y + F64(down) }
+  if last.to.distance_to(to) > longest_link { return none }
+  Piece { from: last.to, to, reach: last.reach, origin: before.corner }
+}
