@@ -10,6 +10,7 @@ import ./src/route
 import ./src/shape
 import ./src/stroke
 import ./src/timeline
+import ./src/writing
 
 // What goes in.
 pub type Shape = shape.Shape
@@ -28,6 +29,11 @@ pub type Dab = timeline.Dab
 pub type Letter = alphabet.Letter
 pub type Alphabet = alphabet.Alphabet
 pub type AlphabetProblem = problem.AlphabetProblem
+
+// A text's timeline, and where and when each of its letters is written.
+pub type Writing = writing.Writing
+pub type WrittenLetter = writing.WrittenLetter
+pub type TextProblem = problem.TextProblem
 
 // Playback.
 pub type Player = player.Player

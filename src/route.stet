@@ -84,6 +84,19 @@ fn time_segments(pieces: [Piece], down: Tick, pixels_per_second: F64) -> List<Se
   segments
 }
 
+// The ticks from `down` to `up`, including both.
+pub data Span { down: Tick, up: Tick }
+
+// Returns when the segments first..end are drawn. The last of a leg lasts until the pencil lifts.
+pub fn Leg.span(self, first: Size, end: Size) -> Span {
+  down = @tick_of(@segments[first].start)
+  Span { down, up: if end == @segments.size { @up } else { @tick_of(@segments[end - 1].end) } }
+}
+
+fn Leg.tick_of(self, moment: F64) -> Tick {
+  Tick(moment.ceil().to_int(@down, @up) else panic("a leg's segments are drawn while it's down"))
+}
+
 // Returns the stroke that's being drawn, or else the next, or else the last.
 pub fn Route.stroke_at(self, moment: Duration) -> Int {
   claim 0 <= result < @legs.size

@@ -1,4 +1,4 @@
-// A letter whose every ink pixel has a stroke and a moment.
+// A letter or a text whose every ink pixel has a stroke and a moment.
 
 import ./pixel_set { PixelSet }
 import ./problem { Problem }
@@ -20,8 +20,8 @@ pub type Timeline {
   pub readonly shape: Shape,
   // Every ink pixel, in the order that they come due.
   pub readonly dabs: List<Dab>,
-  // How many ink pixels no stroke leads to. They appear as the last stroke ends. If there are more
-  // than a few specks, a stroke is missing.
+  // How many ink pixels no stroke leads to. They appear as their letter's last stroke ends. If
+  // there are more than a few specks, a stroke is missing.
   pub readonly stray_count: Size,
   route: Route,
   moments: List<Tick>,
@@ -45,12 +45,27 @@ pub fn Timeline.new(take shape: Shape, strokes: [Stroke], pace: Pace = Pace {}) 
 
   stroke.check(strokes, shape)
   route = Route(reach.pieces(strokes, shape), pace)
+  var moments = letter_moments(shape, route)
+  stray_count = time_strays(shape.ink, route.legs[route.legs.size - 1].up, edit moments)
+  Timeline.of(shape, route, moments, stray_count)
+}
+
+internal fn Timeline.of(
+  take shape: Shape,
+  take route: Route,
+  take moments: List<Tick>,
+  stray_count: Size,
+) -> Timeline {
+  dabs = sorted_dabs(shape.ink, moments)
+  Timeline { shape, dabs, stray_count, route, moments }
+}
+
+// Returns the moment of each of one letter's pixels, or 0 for paper and for stray ink.
+pub fn letter_moments(shape: Shape, route: Route) -> List<Tick> {
   var untimed = PixelSet.of_ink(shape.ink), moments = List.filled(shape.ink.size, Tick(0))
   sweep.time_reached(shape, route, edit untimed, edit moments)
   spread.time_joined(shape, edit untimed, edit moments)
-  stray_count = time_strays(shape.ink, route.legs[route.legs.size - 1].up, edit moments)
-  dabs = sorted_dabs(shape.ink, moments)
-  Timeline { shape, dabs, stray_count, route, moments }
+  moments
 }
 
 fn time_strays(ink: [u8], last: Tick, edit moments: [Tick]) -> Size {

@@ -1,0 +1,117 @@
+// Makes a lesson from an alphabet and a line of text.
+
+import ./alphabet { Alphabet, Glyph }
+import ./layout { Layout, Placed }
+import ./order { Order }
+import ./pixel_set { PixelSet }
+import ./problem { Problem, TextProblem }
+import ./route { Pace, Route, Span, Tick }
+import ./shape { Shape }
+import ./sweep
+import ./timeline { Timeline, letter_moments }
+
+// (x, y) is the top left corner of its picture. `start` is when its first stroke starts, and `end`
+// is when its last stroke that doesn't wait ends.
+pub data WrittenLetter { character: Char, x: Int, y: Int, start: Duration, end: Duration }
+
+// `letters` is in the text's order, and leaves out spaces.
+pub data Writing { timeline: Timeline, letters: List<WrittenLetter> }
+
+pub fn Writing.new(alphabet: Alphabet, text: Str, pace: Pace = Pace {}) -> Writing
+    fails TextProblem | Problem {
+  layout = Layout(alphabet, text.char_list())
+  order = Order(layout.letters, alphabet.is_joined_up)
+  route = Route(order.strokes, pace)
+  spans =
+    order.parts.map(parts => parts.map(part => route.legs[part.stroke].span(part.first, part.end)))
+  letters = List.filled_by(layout.letters.size, i => written(layout.letters[i], spans[i]))
+  Writing { timeline: time_ink(layout, route, spans, pace), letters }
+}
+
+fn written(letter: Placed, spans: [Span]) -> WrittenLetter {
+  (start, end) = (spans[0].down, spans[letter.glyph.first_waiting() - 1].up)
+  Placed { character, corner, .. } = letter
+  WrittenLetter {
+    character,
+    x: corner.x,
+    y: corner.y,
+    start: Duration.from_ms(start),
+    end: Duration.from_ms(end),
+  }
+}
+
+// `spans` says when the route draws each of each letter's own strokes.
+fn time_ink(layout: Layout, take route: Route, spans: [List<Span>], pace: Pace) -> Timeline
+    fails Problem {
+  shape = layout.picture()
+  var untimed = PixelSet.of_ink(shape.ink), moments = List.filled(shape.ink.size, Tick(0))
+  sweep.time_reached(shape, route, edit untimed, edit moments)
+
+  // A pixel is timed only once, so of the letters that are darkest there, it follows the first.
+  var solos = Map<Char, Solo>(), stray_count: Size = 0
+  for i, letter in layout.letters {
+    if not solos.has(letter.character) { solos[letter.character] = Solo(letter.glyph, pace) }
+    stray_count += follow(
+      letter,
+      solos[letter.character],
+      spans[i],
+      shape,
+      edit untimed,
+      edit moments,
+    )
+  }
+
+  Timeline.of(shape, route, moments, stray_count)
+}
+
+// Times each pixel in `untimed` where the letter is as dark as the picture, and removes it. Returns
+// how many of them are stray.
+fn follow(
+  letter: Placed,
+  solo: Solo,
+  spans: [Span],
+  shape: Shape,
+  edit untimed: PixelSet,
+  edit moments: [Tick],
+) -> Size {
+  own = letter.glyph.shape
+  var stray_count: Size = 0
+  for y in 0..own.height {
+    start = (letter.corner.y + y) * shape.width + letter.corner.x
+    end = start + own.width
+    var index = untimed.first_in(start, end)
+    while index < end {
+      own_index = y * own.width + index - start
+      if own.ink[own_index] == shape.ink[index] {
+        moments[index] = solo.moment_in_text(own_index, spans)
+        if solo.is_stray(own_index) { stray_count += 1 }
+        _ = untimed.remove(index)
+      }
+
+      index = untimed.first_in(index + 1, end)
+    }
+  }
+
+  stray_count
+}
+
+// How a letter is revealed when it's alone.
+type Solo { route: Route, moments: List<Tick> }
+
+fn Solo.new(glyph: Glyph, pace: Pace) -> Solo fails Problem {
+  route = Route(glyph.strokes, pace)
+  Solo { moments: letter_moments(glyph.shape, route), route }
+}
+
+fn Solo.is_stray(self, index: Size) -> Bool { @moments[index] == 0 }
+
+// Returns when an ink pixel is due, if the letter's strokes are drawn in `spans`.
+fn Solo.moment_in_text(self, index: Size, spans: [Span]) -> Tick {
+  if @is_stray(index) { return spans[spans.size - 1].up }
+  stroke = @route.stroke_at(Duration.from_ms(@moments[index]))
+  elapsed = Int(@moments[index]) - @route.legs[stroke].down
+
+  // A joined stroke may start between two ticks. Its start and `elapsed` are then both rounded up,
+  // so their sum can be a tick past its end.
+  Tick(min(spans[stroke].down + elapsed, Int(spans[stroke].up)))
+}
