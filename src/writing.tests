@@ -1,5 +1,7 @@
 import ./alphabet { Letter }
-import ./helpers { line }
+import ./helpers { line, random_mixed_letter }
+import ./player { Player }
+import ./stroke { Point, Stroke }
 import ./samples { i, inked, l, letters, m, p, r, thin }
 
 fn write(text: Str) -> Writing { Writing(Alphabet(letters(), 10), text) }
@@ -107,4 +109,122 @@ test "a text that can't be written is refused, before its picture is made" {
   vast = Alphabet([Letter { ..m(), step: (1 << 32) - 20 }], 10)
   expect Writing(vast, "mm", Pace { lift: 0s }) fails Problem.bad_pace
   expect Writing(vast, "mm", Pace { lift: 500h }) fails Problem.too_long
+}
+
+test "a tie goes to the first letter, and a darker letter wins though it's later" {
+  shade = each(100, 101)
+  over = Letter {
+    ..r(),
+    character: 'R',
+    shape: inked(5, 20, u8(shade), (x, y) => x == 0 or y == 10),
+  }
+
+  under = Letter { ..r(), shape: inked(5, 20, 100, (x, y) => x == 0 or y == 10), step: 1 }
+  expect Writing(Alphabet([under, over], 10), "rR").due(4, 10)?.0 == shade - 100
+}
+
+test "a speck waits for its letter's waiting stroke, and isn't stray if a neighbor reaches it" {
+  dotted = Letter {
+    ..r(),
+    strokes: r().strokes + [thin([(0.5, 0.5)])],
+    waiting: 1,
+    step: each(4, 5),
+  }
+
+  rl = Writing(Alphabet([dotted, l()], 10), "rl")
+  expect (rl.due(4, 0), rl.timeline.stray_count)
+    == if dotted.step == 4 { (some((1, 1000)), 0) } else { (some((2, 1750)), 1) }
+}
+
+test "a joined stroke's least time is for the whole of it" {
+  dash = Letter {
+    ..m(),
+    shape: inked(3, 1, 255, (_, _) => true),
+    strokes: [thin([(0.5, 0.5), (2.5, 0.5)])],
+    step: 3,
+  }
+
+  mm = Writing(Alphabet([dash], 10, is_joined_up: true), "mm")
+  expect mm.strokes() == [(400, 550)] and mm.times() == [(400, 420), (430, 550)]
+}
+
+test "a bold crossbar that waits leaves the next letter's stem clean, with measured reaches" {
+  bold_t = Letter {
+    character: 't',
+    shape: inked(60, 60, 255, (x, y) => 10 <= x < 18 or 16 <= y < 24),
+    strokes: [line([(14.0, 0.0), (14.0, 60.0)]), line([(0.0, 20.0), (60.0, 20.0)])],
+    baseline: 60,
+    step: 36,
+    waiting: 1,
+  }
+
+  bold_l = Letter {
+    character: 'l',
+    shape: inked(8, 60, 255, (_, _) => true),
+    strokes: [line([(4.0, 0.0), (4.0, 60.0)])],
+    baseline: 60,
+  }
+
+  tl = Writing(Alphabet([bold_t, bold_l], 10), "tl")
+  for dab in tl.timeline.dabs {
+    (x, y) = (dab.index % 60, dab.index / 60)
+    expect tl.due(x, y)?.0 == if 10 <= x < 18 { 0 } else if 36 <= x < 44 { 1 } else { 2 }
+  }
+}
+
+// Its points are tenths, which round, and its step keeps its neighbors out of reach.
+fn lone_letter(character: Char, seed: u64) -> Letter {
+  (shape, scribbles) = random_mixed_letter(seed)
+  strokes = scribbles.map(stroke => Stroke {
+    points: stroke.points.map(point => Point { x: 0.8 * point.x + 0.1, y: 0.8 * point.y + 0.1 }),
+    reach: stroke.reach.map(reach => 0.8 * reach),
+  })
+
+  (baseline, waiting) = (Int(seed % 4), Int(seed / 4 % u64(strokes.size)))
+  Letter { character, shape, strokes, baseline, step: shape.width + 30, waiting }
+}
+
+// Returns a pixel's stroke, and how long after that stroke's start it appears.
+fn into_stroke(timeline: Timeline, x: Int, y: Int) -> (Int, Duration)? {
+  timing = try timeline.timing_at(x, y)
+  var (low, high) = (0, timing.moment.ms())
+  while low < high {
+    middle = (low + high) / 2
+    pencil = timeline.pencil_at(middle * 1ms)
+    if pencil.is_down and pencil.stroke == timing.stroke { high = middle } else { low = middle + 1 }
+  }
+
+  (timing.stroke, timing.moment - low * 1ms)
+}
+
+test "a letter that no neighbor overlaps, reaches or joins is revealed as it is alone" (
+  seed: u64,
+  other: u64,
+) {
+  set_time_limit(120s)
+  (a, b) = (lone_letter('a', seed), lone_letter('b', other))
+  pace = each(Pace {}, Pace { pixels_per_second: 7.3, lift: 1ms, dot: 0s })
+  text = Writing(Alphabet([a, b], 3, is_joined_up: true), "b bab", pace)
+  (alone, beside) = (Timeline(a.shape, a.strokes, pace), Timeline(b.shape, b.strokes, pace))
+  expect text.timeline.stray_count == alone.stray_count + 3 * beside.stray_count
+
+  // Before its first stroke come a whole word and the b's start. A waiting one follows both b's.
+  first = 2 * b.strokes.size - b.waiting
+  for dab in alone.dabs {
+    (x, y) = (dab.index % a.shape.width, dab.index / a.shape.width)
+    (own, delay) = try into_stroke(alone, x, y)
+    (stroke, delay_in_text) =
+      try into_stroke(text.timeline, text.letters[2].x + x, text.letters[2].y + y)
+    expect stroke == first + own + if own < a.strokes.size - a.waiting { 0 } else { b.strokes.size }
+    expect -1ms <= delay_in_text - delay <= 1ms
+  }
+}
+
+test "a letter can be watched again, from just before its start to its end" {
+  text = write("lp")
+  var player = Player(text.timeline)
+  player.seek(1h)
+  player.seek(text.letters[1].start - 1ms)
+  player.advance(text.letters[1].end - player.now)
+  expect player.painted().size == 20 and player.painted().all(dab => dab.index % 6 == 5)
 }
