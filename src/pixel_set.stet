@@ -1,6 +1,11 @@
 // A set of pixel indexes, with a bit for each.
 
-pub type PixelSet { words: List<u64> }
+pub type PixelSet {
+  words: List<u64>,
+  // How many words at the start have been found to be 0.
+  cleared: Size = 0,
+}
+  claim @cleared <= @words.size and every i in 0..@cleared { @words[i] == 0 }
 
 // Returns the pixels that have any ink.
 pub fn PixelSet.of_ink(ink: [u8]) -> PixelSet {
@@ -42,6 +47,17 @@ pub fn PixelSet.remove(edit self, index: Size) -> Bool {
   if not @has(index) { return false }
   @words[index >> 6] ^= u64(1) << (index & 63)
   true
+}
+
+// A set never grows, so each call carries on from where the last one stopped.
+pub fn PixelSet.is_empty(edit self) -> Bool {
+  claim identical(@words, old @words)
+  claim if result {
+    every i: Size { not @holds(i) }
+  }
+
+  while @cleared < @words.size and @words[@cleared] == 0 { @cleared += 1 }
+  @cleared == @words.size
 }
 
 // Returns the first member in from..end, or `end` if there's none.

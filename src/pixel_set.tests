@@ -17,3 +17,13 @@ test "first_in finds just the members in its range, while some of them are remov
     expect pixels.has(i) == (ink[i] != 0 and not (found.has(i) and i % 3 == 0))
   }
 }
+
+test "a set is empty once its last member is removed, in any order" {
+  var set = PixelSet.of_ink(List.filled_by(200, i => u8(Int(i % 70 == 5))))
+  for member in each([5, 75, 145], [145, 75, 5], [75, 5, 145]) {
+    expect not set.is_empty()
+    _ = set.remove(member)
+  }
+
+  expect set.is_empty()
+}

@@ -43,6 +43,9 @@ fn sweep(shape: Shape, leg: Leg, segment: Segment, edit untimed: PixelSet, edit 
 
   claim is_swept(old untimed, old moments, untimed, moments, i => touch(shape, leg, segment, i))
 
+  // Otherwise a huge reach would have each segment of a long text search its whole picture.
+  if untimed.is_empty() { return }
+
   (top, bottom) = rows_near(shape, segment)
   for y in top..bottom {
     invariant is_swept(old untimed, old moments, untimed, moments, i => if i / shape.width < y {

@@ -2,7 +2,7 @@ import ./alphabet { Letter }
 import ./helpers { line, random_mixed_letter }
 import ./player { Player }
 import ./stroke { Point, Stroke }
-import ./samples { i, inked, l, letters, m, p, r, thin }
+import ./samples { i, inked, l, letters, m, p, r, t, thin }
 
 fn write(text: Str) -> Writing { Writing(Alphabet(letters(), 10), text) }
 
@@ -227,4 +227,18 @@ test "a letter can be watched again, from just before its start to its end" {
   player.seek(text.letters[1].start - 1ms)
   player.advance(text.letters[1].end - player.now)
   expect player.painted().size == 20 and player.painted().all(dab => dab.index % 6 == 5)
+}
+
+// Each case takes about a second. If each letter cost as much as the whole picture, or the whole
+// stroke that it's joined to, it would take minutes.
+test "a long text takes time in proportion to its picture and points" {
+  set_time_limit(60s)
+  (count, given) = (20_000, each(none, 0.75, 1e300))
+  bar = line(List.filled_by(21, x => (F64(x), 5.5)), given)
+  letter = Letter { ..t(), strokes: [bar, line([(2.5, 0.0), (2.5, 20.0)], given)], step: 20 }
+  is_joined_up = each(false, true)
+  text = Writing(Alphabet([letter], 10, is_joined_up), "t".repeat(count))
+  expect text.size() == (20 * count, 20) and text.timeline.dabs.size == 39 * count
+  expect text.timeline.pencil_at(text.letters[count - 1].end).stroke
+    == if is_joined_up { 0 } else { count - 1 }
 }
