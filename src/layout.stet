@@ -17,10 +17,7 @@ pub type Layout {
 
 pub fn Layout.new(alphabet: Alphabet, text: [Char]) -> Layout fails TextProblem | Problem {
   claim (succeeds or fails Problem.bad_size) == can_spell(alphabet, text)
-  claim if succeeds { spells(result.letters, alphabet, text) }
-  claim if succeeds {
-    stand_in_line(result.letters, alphabet.space_step) and result.is_tight()
-  }
+  claim if succeeds { result.lays_out(alphabet, text) }
 
   above = rows_above_line(alphabet, text)
 
@@ -77,7 +74,7 @@ fn rows_above_line(alphabet: Alphabet, text: [Char]) -> Int fails TextProblem {
   rows
 }
 
-fn Placed.right(self) -> Int { Int(@corner.x) + @glyph.shape.width }
+pub fn Placed.right(self) -> Int { Int(@corner.x) + @glyph.shape.width }
 fn Placed.bottom(self) -> Int { Int(@corner.y) + @glyph.shape.height }
 
 // Where letters overlap, the darker ink counts.
@@ -144,8 +141,12 @@ spec fn has_every_letter(alphabet: Alphabet, text: [Char]) -> Bool {
   every character in text { character == ' ' or alphabet.glyph(character) is not none }
 }
 
+pub spec fn Layout.lays_out(self, alphabet: Alphabet, text: [Char]) -> Bool {
+  spells(@letters, alphabet, text) and stand_in_line(@letters, alphabet.space_step) and @is_tight()
+}
+
 // The letters are the alphabet's, one for each character but a space, in the text's order.
-pub spec fn spells(letters: [Placed], alphabet: Alphabet, text: [Char]) -> Bool {
+spec fn spells(letters: [Placed], alphabet: Alphabet, text: [Char]) -> Bool {
   (every letter in letters {
     letter.position < text.size
       and text[letter.position] == letter.character
@@ -161,7 +162,7 @@ pub spec fn spells(letters: [Placed], alphabet: Alphabet, text: [Char]) -> Bool 
 
 // Each letter is to the right of the one before by that one's step and those of any spaces between
 // them, and has its baseline at the same height.
-pub spec fn stand_in_line(letters: [Placed], space_step: Int) -> Bool {
+spec fn stand_in_line(letters: [Placed], space_step: Int) -> Bool {
   every i in 1..letters.size {
     (before, letter) = (letters[i - 1], letters[i])
     spaces = letter.position - before.position - 1
@@ -171,7 +172,7 @@ pub spec fn stand_in_line(letters: [Placed], space_step: Int) -> Bool {
 }
 
 // Some letter's picture touches each of the four edges.
-pub spec fn Layout.is_tight(self) -> Bool {
+spec fn Layout.is_tight(self) -> Bool {
   @letters[0].corner.x == 0
     and (any letter in @letters { letter.corner.y == 0 })
     and (any letter in @letters { letter.right() == @width })

@@ -85,10 +85,12 @@ fn time_segments(pieces: [Piece], down: Tick, pixels_per_second: F64) -> List<Se
 }
 
 // The ticks from `down` to `up`, including both.
-pub data Span { down: Tick, up: Tick }
+pub data Span { down: Tick, up: Tick } where down <= up
 
 // Returns when the segments first..end are drawn. The last of a leg lasts until the pencil lifts.
 pub fn Leg.span(self, first: Size, end: Size) -> Span {
+  claim @down <= result.down and result.up <= @up
+
   down = @tick_of(@segments[first].start)
   Span { down, up: if end == @segments.size { @up } else { @tick_of(@segments[end - 1].end) } }
 }
@@ -144,6 +146,10 @@ pub spec fn Pace.is_possible(self) -> Bool {
 
 pub spec fn Route.is_down(self, tick: Int) -> Bool {
   any leg in @legs { leg.down <= tick <= leg.up }
+}
+
+pub spec fn Route.is_down_in(self, span: Span) -> Bool {
+  any leg in @legs { leg.down <= span.down and span.up <= leg.up }
 }
 
 pub spec fn Leg.spans(self, moment: Duration) -> Bool { @down * 1ms <= moment <= @up * 1ms }

@@ -99,7 +99,7 @@ inline fn sweep_row(
 inline fn moment_of_touch(leg: Leg, segment: Segment, x: Int, y: Int) -> Tick? {
   claim if result is some(moment) { leg.down <= moment <= leg.up }
 
-  middle = Point { x: F64(x - segment.origin.x) + 0.5, y: F64(y - segment.origin.y) + 0.5 }
+  middle = Point { x: middle_from(segment.origin.x, x), y: middle_from(segment.origin.y, y) }
   fraction = try first_touch(segment, middle)
 
   // Rounding up keeps the ink from running ahead of the pencil. The clamp keeps a rounding error
@@ -107,6 +107,9 @@ inline fn moment_of_touch(leg: Leg, segment: Segment, x: Int, y: Int) -> Tick? {
   moment = (segment.start + (segment.end - segment.start) * fraction).ceil()
   Tick(moment.to_int_clamped(leg.down, leg.up))
 }
+
+// How far the middle of a row or a column is from an origin. This is exact.
+fn middle_from(origin: u32, pixel: Int) -> F64 { F64(pixel) - F64(origin) + 0.5 }
 
 // Returns how far along the segment the tip is when it first covers the point, from 0 to 1.
 //
@@ -139,7 +142,7 @@ fn rows_near(shape: Shape, segment: Segment) -> (Size, Size) {
 fn columns_near(shape: Shape, segment: Segment, y: Int) -> (Size, Size) {
   claim result.0 <= shape.width and result.1 <= shape.width
 
-  (left, right) = row_bounds(segment, F64(y - segment.origin.y) + 0.5)
+  (left, right) = row_bounds(segment, middle_from(segment.origin.y, y))
   pixels_between(left, right, segment.origin.x, shape.width)
 }
 

@@ -26,13 +26,8 @@ pub type Timeline {
   route: Route,
   moments: List<Tick>,
 }
-  claim @moments.size == @shape.ink.size
+  claim keeps_reached(@shape, @route, @moments)
   claim every i, ink in @shape.ink { ink == 0 or @route.is_down(@moments[i]) }
-  claim every i, ink in @shape.ink {
-    if ink != 0 and sweep.first_in_route(@shape, @route, @route.legs.size, i) is some(moment) {
-      @moments[i] == moment
-    }
-  }
   claim lists_the_ink(@dabs, @shape.ink, @moments) and has_no_pixel_twice(@dabs)
   claim @dabs.sorted((a, b) => a.due_ms < b.due_ms)
 
@@ -56,12 +51,20 @@ internal fn Timeline.of(
   take moments: List<Tick>,
   stray_count: Size,
 ) -> Timeline {
+  proved require keeps_reached(shape, route, moments)
+  proved require every i, ink in shape.ink { ink == 0 or route.is_down(moments[i]) }
+
+  claim identical(result.shape, old shape) and identical(result.route, old route)
+
   dabs = sorted_dabs(shape.ink, moments)
   Timeline { shape, dabs, stray_count, route, moments }
 }
 
 // Returns the moment of each of one letter's pixels, or 0 for paper and for stray ink.
 pub fn letter_moments(shape: Shape, route: Route) -> List<Tick> {
+  claim keeps_reached(shape, route, result)
+  claim every moment in result { moment == 0 or route.is_down(moment) }
+
   var untimed = PixelSet.of_ink(shape.ink), moments = List.filled(shape.ink.size, Tick(0))
   sweep.time_reached(shape, route, edit untimed, edit moments)
   spread.time_joined(shape, edit untimed, edit moments)
@@ -135,6 +138,15 @@ pub fn Timeline.pencil_at(self, moment: Duration) -> Pencil { @route.pencil_at(m
 pub spec fn Timeline.ink_at(self, index: Int, now: Duration) -> u8 {
   is_due = 0 <= index < @moments.size and Duration.from_ms(@moments[index]) <= now
   if is_due { @shape.ink[index] } else { 0 }
+}
+
+// There's a moment for each pixel, and ink that the route reaches has that of its first touch.
+pub spec fn keeps_reached(shape: Shape, route: Route, moments: [Tick]) -> Bool {
+  moments.size == shape.ink.size and every i, ink in shape.ink {
+    if ink != 0 and sweep.first_in_route(shape, route, route.legs.size, i) is some(moment) {
+      moments[i] == moment
+    }
+  }
 }
 
 // Each dab is an ink pixel with its own amount and moment, and each ink pixel has a dab.

@@ -1,14 +1,14 @@
 // Makes a lesson from an alphabet and a line of text.
 
 import ./alphabet { Alphabet, Glyph }
-import ./layout { Layout, Placed }
+import ./layout { Layout, Placed, can_spell }
 import ./order { Order }
 import ./pixel_set { PixelSet }
 import ./problem { Problem, TextProblem }
 import ./route { Pace, Route, Span, Tick }
 import ./shape { Shape }
 import ./sweep
-import ./timeline { Timeline, letter_moments }
+import ./timeline { Timeline, keeps_reached, letter_moments }
 
 // (x, y) is the top left corner of its picture. `start` is when its first stroke starts, and `end`
 // is when its last stroke that doesn't wait ends.
@@ -19,6 +19,20 @@ pub data Writing { timeline: Timeline, letters: List<WrittenLetter> }
 
 pub fn Writing.new(alphabet: Alphabet, text: Str, pace: Pace = Pace {}) -> Writing
     fails TextProblem | Problem {
+  spec characters = text.char_list()
+
+  claim if can_spell(alphabet, characters) and pace.is_possible() {
+    succeeds or fails Problem.bad_size or fails Problem.too_long
+  } else {
+    fails
+  }
+
+  claim if succeeds {
+    any places: Layout {
+      places.lays_out(alphabet, characters) and result.shows(places)
+    }
+  }
+
   layout = Layout(alphabet, text.char_list())
   order = Order(layout.letters, alphabet.is_joined_up)
   route = Route(order.strokes, pace)
@@ -43,6 +57,13 @@ fn written(letter: Placed, spans: [Span]) -> WrittenLetter {
 // `spans` says when the route draws each of each letter's own strokes.
 fn time_ink(layout: Layout, take route: Route, spans: [List<Span>], pace: Pace) -> Timeline
     fails Problem {
+  proved require every own in spans {
+    every span in own { route.is_down_in(span) }
+  }
+
+  claim if succeeds { layout.is_shown_by(result.shape) }
+  claim if pace.is_possible() { succeeds or fails :too_long }
+
   shape = layout.picture()
   var untimed = PixelSet.of_ink(shape.ink), moments = List.filled(shape.ink.size, Tick(0))
   sweep.time_reached(shape, route, edit untimed, edit moments)
@@ -50,6 +71,17 @@ fn time_ink(layout: Layout, take route: Route, spans: [List<Span>], pace: Pace) 
   // A pixel is timed only once, so of the letters that are darkest there, it follows the first.
   var solos = Map<Char, Solo>(), stray_count: Size = 0
   for i, letter in layout.letters {
+    invariant keeps_reached(shape, route, moments)
+    invariant every index, ink in shape.ink {
+      if untimed.holds(index) {
+        ink != 0
+          and sweep.first_in_route(shape, route, route.legs.size, index) is none
+          and every earlier in 0..i { not is_darkest(layout.letters[earlier], shape, index) }
+      } else {
+        ink == 0 or route.is_down(moments[index])
+      }
+    }
+
     if not solos.has(letter.character) { solos[letter.character] = Solo(letter.glyph, pace) }
     stray_count += follow(
       letter,
@@ -74,13 +106,45 @@ fn follow(
   edit untimed: PixelSet,
   edit moments: [Tick],
 ) -> Size {
+  require moments.size == shape.ink.size
+  proved require letter.right() <= shape.width
+  proved require every i, ink in shape.ink { ink != 0 or not untimed.holds(i) }
+
+  claim is_timed_in(
+    spans,
+    old untimed,
+    old moments,
+    untimed,
+    moments,
+    i => is_darkest(letter, shape, i),
+  )
+
   own = letter.glyph.shape
   var stray_count: Size = 0
   for y in 0..own.height {
+    invariant is_timed_in(
+      spans,
+      old untimed,
+      old moments,
+      untimed,
+      moments,
+      i => i / shape.width < letter.corner.y + y and is_darkest(letter, shape, i),
+    )
+
     start = (letter.corner.y + y) * shape.width + letter.corner.x
     end = start + own.width
     var index = untimed.first_in(start, end)
     while index < end {
+      invariant index == end or start <= index < end and untimed.holds(index)
+      invariant is_timed_in(
+        spans,
+        old untimed,
+        old moments,
+        untimed,
+        moments,
+        i => i < index and is_darkest(letter, shape, i),
+      )
+
       own_index = y * own.width + index - start
       if own.ink[own_index] == shape.ink[index] {
         moments[index] = solo.moment_in_text(own_index, spans)
@@ -107,11 +171,50 @@ fn Solo.is_stray(self, index: Size) -> Bool { @moments[index] == 0 }
 
 // Returns when an ink pixel is due, if the letter's strokes are drawn in `spans`.
 fn Solo.moment_in_text(self, index: Size, spans: [Span]) -> Tick {
+  claim is_in_one(spans, result)
+
   if @is_stray(index) { return spans[spans.size - 1].up }
   stroke = @route.stroke_at(Duration.from_ms(@moments[index]))
-  elapsed = Int(@moments[index]) - @route.legs[stroke].down
+  elapsed = @moments[index] - @route.legs[stroke].down
 
   // A joined stroke may start between two ticks. Its start and `elapsed` are then both rounded up,
   // so their sum can be a tick past its end.
-  Tick(min(spans[stroke].down + elapsed, Int(spans[stroke].up)))
+  Tick(min(Int(spans[stroke].down) + elapsed, Int(spans[stroke].up)))
+}
+
+// It has the layout's picture, and reports each letter's character and corner.
+spec fn Writing.shows(self, places: Layout) -> Bool {
+  places.is_shown_by(@timeline.shape)
+    and @letters.size == places.letters.size
+    and every i, letter in @letters {
+      Placed { character, corner, .. } = places.letters[i]
+      letter.character == character and letter.x == corner.x and letter.y == corner.y
+    }
+}
+
+spec fn is_darkest(letter: Placed, shape: Shape, index: Int) -> Bool {
+  shape.ink.get(index) == letter.ink_at(index % shape.width, index / shape.width)
+}
+
+spec fn is_in_one(spans: [Span], moment: Tick) -> Bool {
+  any span in spans { span.down <= moment <= span.up }
+}
+
+// Each pixel that was untimed, and is chosen, is now timed in one of the spans. Every other pixel
+// is as it was.
+spec fn is_timed_in(
+  spans: [Span],
+  was_untimed: PixelSet,
+  before: [Tick],
+  untimed: PixelSet,
+  moments: [Tick],
+  is_chosen: fn(Int) -> Bool,
+) -> Bool {
+  moments.size == before.size and every i in 0..moments.size {
+    if was_untimed.holds(i) and is_chosen(i) {
+      is_in_one(spans, moments[i]) and not untimed.holds(i)
+    } else {
+      moments[i] == before[i] and untimed.holds(i) == was_untimed.holds(i)
+    }
+  }
 }
