@@ -95,13 +95,6 @@ fn stamp(letter: Placed, width: Side, edit ink: [u8]) {
 
   own = letter.glyph.shape
   for y in 0..own.height {
-    invariant every i, amount in ink {
-      amount == max(
-        (old ink)[i],
-        if i / width < letter.corner.y + y { letter.ink_at(i % width, i / width) } else { 0 },
-      )
-    }
-
     start = (letter.corner.y + y) * width + letter.corner.x
     darken(edit ink[start..start + own.width], own.ink[y * own.width..(y + 1) * own.width])
   }

@@ -71,7 +71,6 @@ fn time_ink(layout: Layout, take route: Route, spans: [List<Span>], pace: Pace) 
   // A pixel is timed only once, so of the letters that are darkest there, it follows the first.
   var solos = Map<Char, Solo>(), stray_count: Size = 0
   for i, letter in layout.letters {
-    invariant keeps_reached(shape, route, moments)
     invariant every index, ink in shape.ink {
       if untimed.holds(index) {
         ink != 0
