@@ -16,7 +16,7 @@ Rules 1 to 7 hold for a word's lesson as they do for a letter's.
 8. A letter that no neighbor overlaps, reaches or joins is revealed just as it is alone: each pixel at the same point of the same stroke, to within a millisecond.
 
 ## Other rules
-- Lessons come only from teachers. So nothing limits the length of a line but the lesson's 49 days, and that's checked after measuring. 10,000 points that zigzag across a picture 1000 pixels wide take 700 MB.
+- Lessons come only from teachers. So nothing limits the length of a line but the lesson's 49 days, and that's checked after measuring. 10,000 points that zigzag across a picture 1000 pixels wide take about 800 MB.
 - Lines are taken as given. The package doesn't center or smooth them.
 - A letter's ink is taken to be about equally dark, apart from soft edges.
 - A letter's shape is a picture, with a byte of ink for each pixel. Filling a font's outlines is the caller's job.
@@ -44,7 +44,8 @@ Rules 1 to 7 hold for a word's lesson as they do for a letter's.
 - A text is refused if it has no letters, has a character that the alphabet lacks (the first is named), or is past the limits on a shape or a lesson. That's decided before its picture is made.
 - A word's letters are written in turn, and then its waiting strokes, in the same order, before the next word.
 - In a joined-up alphabet, the pencil stays down if a letter's last stroke that doesn't wait ends at most 2 pixels from where the word's next letter starts. It goes straight across at its usual speed, with the reach that the first part ended with.
+- A gap is measured in floating point, like a reach. So one that's exactly 2 in decimals, such as from 14.01 to 16.01, may round either way, but does so everywhere in a text.
 - Joined strokes count as one, so a pace's `dot` is the least time for the whole of it, and not for each part. A part starts and ends as the pencil passes, rounded up to a whole millisecond, and the last part ends as the pencil lifts.
 - A pixel that no stroke reaches follows the letter that's darkest there, or the first in the text of those that tie. It appears at the same point of the same stroke as when that letter is alone. If it's stray there, it counts as stray, and appears as that letter's last stroke ends, even if that one waits.
 - For each letter of a text, the caller is told its picture's top left corner, when its first stroke starts, and when its last stroke that doesn't wait ends.
-- A text takes time in proportion to its picture and points.
+- A text takes time in proportion to its picture and points. Letters that overlap each cost their own picture.

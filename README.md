@@ -1,6 +1,6 @@
 # letters
 
-Gives every pixel of a letter a time from its pen paths, so that a handwriting lesson can reveal the strokes cleanly through loops and crossings. A lesson needs only a letter's picture and the teacher's center lines, so there's no video to send.
+Gives every pixel of a letter a time from its pen paths, so that a handwriting lesson can reveal the strokes cleanly through loops and crossings. A lesson needs only a letter's picture and the teacher's center lines, so there's no video to send. Prepare an alphabet once, and any line of text becomes a lesson.
 
 ## Using it
 
@@ -44,14 +44,92 @@ fn main() {
 
 To watch a word being written in your terminal, build the demo with `stet build demo/main.stet -o tmp/demo`, and run `tmp/demo`.
 
+## Writing words
+
+```stet
+import school/letters { Alphabet, Letter, Player, Point, Shape, Stroke, Writing }
+
+fn drawing(rows: [Str]) -> Shape {
+  Shape(rows[0].size, rows.size, rows.join("").bytes.map(cell => if cell == '#' { 255 } else { 0 }))
+}
+
+fn line(points: [(F64, F64)]) -> Stroke {
+  Stroke { points: points.map(((x, y)) => Point { x, y }) }
+}
+
+fn main() {
+  l = Letter {
+    character: 'l',
+    shape: drawing(["#", "#", "#", "#", "#"]),
+    strokes: [line([(0.5, 0.0), (0.5, 5.0)])],
+    baseline: 5,
+    step: 2,
+  }
+
+  i = Letter {
+    character: 'i',
+    shape: drawing(["#", ".", "#", "#", "#"]),
+    strokes: [line([(0.5, 2.0), (0.5, 5.0)]), line([(0.5, 0.5)])],
+    baseline: 5,
+    step: 2,
+    waiting: 1,
+  }
+
+  t = Letter {
+    character: 't',
+    shape: drawing([".#.", "###", ".#.", ".#.", ".#."]),
+    strokes: [line([(1.5, 0.0), (1.5, 5.0)]), line([(0.0, 1.5), (3.0, 1.5)])],
+    baseline: 5,
+    waiting: 1,
+  }
+
+  alphabet = Alphabet([l, i, t], space_step: 3)
+  writing = Writing(alphabet, "lit")
+  var player = Player(writing.timeline)
+  for _ in 0..5 {
+    player.advance(550ms)
+    Console.print("{player.now}")
+    for row in player.picture.chunks(writing.timeline.shape.width) {
+      Console.print(row.map(ink => if ink == 0 { "." } else { "#" }).join(""))
+    }
+  }
+
+  // Go back to just before the t, to watch it again.
+  player.seek(writing.letters[2].start - 1ms)
+}
+```
+
+It prints these frames, one under another. The i's dot and the t's crossbar wait for the end of the word.
+
+```
+550ms     1.1s      1.65s     2.2s      2.75s
+#......   #......   #....#.   #.#..#.   #.#..#.
+#......   #......   #....#.   #....#.   #...###
+#......   #.#....   #.#..#.   #.#..#.   #.#..#.
+#......   #.#....   #.#..#.   #.#..#.   #.#..#.
+#......   #.#....   #.#..#.   #.#..#.   #.#..#.
+```
+
+| Call | What it does |
+|-|-|
+| `Letter { character, shape, strokes, baseline, step, waiting }` | `baseline` is how many of its rows are above the writing line. `step` is how far right the next picture starts (its width), and `waiting` is how many of its last strokes wait for the end of the word (0). |
+| `Alphabet(letters, space_step, is_joined_up)` | Checks the letters and measures their reaches, each on its own shape. It isn't joined-up unless you say so. It fails with an `AlphabetProblem`, which names any letter at fault. |
+| `Writing(alphabet, text, pace)` | Makes a text's lesson. `pace` is optional. It fails with a `TextProblem` if the text has no letters or one that the alphabet lacks, and with a `Problem` if the pace is impossible or the lesson is too large or too long. |
+| `writing.timeline` | An ordinary timeline, for a `Player`. |
+| `writing.letters` | For each letter but a space: its `character`, its picture's top left corner (`x`, `y`), the `start` of its first stroke, and the `end` of its last stroke that doesn't wait. |
+
+Letters stand left to right with their baselines level, and the darker ink counts where they overlap. Spaces at the text's ends add nothing.
+
+In a joined-up alphabet, the pencil stays down if a letter's last stroke that doesn't wait ends at most 2 pixels from where the word's next letter starts. The two then count as one stroke. The link between them adds no ink to the picture.
+
+A pixel within reach of any strokes belongs to the earliest, whichever letter that's from. Any other follows the letter that's darkest there, or the first of those that tie, and appears as it does when that letter is alone.
+
 ## How it works
 
 1. Each stroke's reach is measured about every two pixels, however close its points are, as the distance to its nearer edge. At a crossing it's taken from the stretches before and after, or on a short stroke, from the narrowest place between its tips.
 2. A round tip of that size runs along the strokes in order. A pixel's moment is when the tip first touches it.
 3. Ink that's out of reach, such as a serif or a soft edge, takes its moment from the ink that it's joined to.
 4. The pixels are sorted by moment, so a frame costs one binary search and the pixels that change.
-
-Crossings are cleanest when the lines follow the middle of the ink. A line that's off center can leave a notch in its stroke until the later one fills it, and can let an earlier stroke sprout into it, each by about twice the line's error. Where two square ends meet, a corner may go to the wrong stroke. A thin stroke that crosses a much thicker one at under 20 degrees can bulge there, unless you give it a `reach`. Give one too for a stroke that's less than half as dark as the rest, or a line that shakes by a pixel or more from point to point. Lines that are closely spaced, rounded to whole pixels, or run a little past their ink need no cleaning up.
 
 bench/main.stet times a looped letter whose side is its argument. On one core:
 
@@ -61,22 +139,48 @@ bench/main.stet times a looped letter whose side is its argument. On one core:
 | 1024 × 1024 | 309,000 | 14 ms | 1 ms |
 | 16384 × 16384 | 78 million | 4 to 6 s, and 2.6 GB | 55 ms |
 
-Time also grows in proportion to the number of points, and measuring takes about 70 bytes for each pixel of a line's length.
+Time also grows in proportion to the number of points, and measuring takes about 80 bytes for each pixel of a line's length. Nothing limits that length, so take lessons only from teachers.
+
+bench/text.stet times a text of letters that are 100 pixels square. 1,000 of them take 0.2 s and 110 MB, and 100,000 take 26 s and 11 GB. Each letter costs its own picture and the area that its strokes reach, even where it overlaps others. So a text costs more for its size if its steps are tiny, or a given reach spans many letters.
+
+## Where a crossing can sprout
+
+Lines are taken as given, each stroke is measured without looking at the others, and a letter's ink is taken to be about equally dark. Lines that are closely spaced, rounded to whole pixels, or run a little past their ink need no cleaning up. With centered lines, a crossing is clean to within a pixel or two, apart from these limits:
+
+| Case | What can happen | What to do |
+|-|-|-|
+| A line is off the middle of its ink | It leaves a notch in its stroke until a later one fills it, and an earlier stroke can sprout into it, each by about twice the line's error | Center the line |
+| A line shakes by a pixel or more, at many points to the pixel | A sprout as long as the crossing is wide | Smooth the line, or give a `reach` |
+| A thin stroke crosses a thick one at under 20 degrees | It takes up to the thick one's whole width there | Give a `reach` |
+| A short stroke's line runs into its tips (about one in 5,000), or a thin stroke sticks out only 1 to 3 pixels from a stubby later one | Its tips are misjudged, by up to half its width | Give a `reach` |
+| Two square ends meet | A corner goes to the wrong stroke, by about a fifth of its width | A given `reach` doesn't mend this |
+| A stroke is less than half as dark as its letter's darkest pixel | A stroke that crosses it sprouts by half its width | Give a `reach` |
+| A given reach is wider than its stroke, or a stroke is thinner than the least measured reach of 0.75 pixels | It takes bits of a later stroke, since the earlier stroke always wins | Give a smaller `reach` |
+| A stroke was forgotten, and touches another | It appears with that one, and isn't in `stray_count` | Add the stroke |
+| In a text, a stroke or a link passes within its reach of a later letter's ink | That ink appears early, even where the earlier letter has none | Give a wider step, or a smaller `reach` |
+| In a text, letters overlap where no stroke reaches | The ink follows the darker letter, whichever is written first | Give a wider step, or a `reach` that covers it |
 
 ## What's proved
 
-For every letter that's accepted, and every call that returns:
+For every letter or text that's accepted, and every call that returns:
 
-- The first frame is blank, and the last frame is exactly the shape that you gave.
+- The first frame is blank, and the last frame is exactly the shape that you gave, or for a text, the picture that's described below.
 - Playing forward never removes or changes ink.
 - Seeking to a moment gives the same picture as playing up to it, however the time is cut into frames.
 - The picture has just the pixels whose moments have come. `painted()` has just those that came due in the latest step, and `erased()` just those that it went back past.
 - No pixel is in the list twice. Playing a lesson from start to end paints each ink pixel exactly once, and never paper.
 - A pixel within reach of several strokes belongs to the earliest. It's due just when the first part of that stroke to reach it does so, so a loop's later pass takes nothing from an earlier one.
-- The strokes are yours, in your order. Each is one unbroken line that starts at its first point and visits all the others, with the reach that you gave it, if you gave one.
+- In one letter's own lesson, the strokes are yours, in your order. Each is one unbroken line that starts at its first point and visits all the others, with the reach that you gave it, if you gave one.
 - A pixel appears at the moment that `timing_at` gives, and `pencil()` is then down, on the stroke that it names. A step paints nothing if the pencil is lifted all through it.
 
 It's also proved that a letter with well-formed strokes and a possible pace is refused only as `too_long`, and that every other letter is refused.
+
+For alphabets and texts:
+
+- An alphabet is accepted just when its numbers are in range, its strokes are well formed, and no character is repeated or is the space. It keeps each letter's own picture, numbers and strokes.
+- A text's picture has its letters in order, each one to the right of the last by that one's step and those of any spaces, with their baselines level. It's just big enough for them, and each pixel has the darkest ink that any of them has there.
+- `writing.letters` has those letters' characters and corners.
+- A text that the alphabet can spell, at a possible pace, is refused only as `bad_size` or `too_long`. Every other text is refused.
 
 The proofs stop at the geometry. In them, "within reach", the moment of a touch and "near the picture" mean what the package's own floating-point code says, and a measured reach could be any size. The rules about several calls are in src/proved.stet, and those about the earlier stroke are at the end of src/timeline.stet.
 
@@ -95,6 +199,9 @@ The proofs stop at the geometry. In them, "within reach", the moment of a touch 
 - Which moment goes to ink that's out of reach, which is compared with a plain version, and `stray_count`.
 - The pencil's position and pace, that it takes a stroke's points in order, and that it's at the ink that it reaches.
 - Which points are too far away, which lessons are too long, and which `Problem` a bad stroke gets.
+- Which strokes a text has, their order, their joins and their reaches, each letter's `start` and `end`, and which letter a pixel follows when it's out of reach. These are compared with a plain version on random alphabets and texts.
+- That a letter that no neighbor overlaps, reaches or joins is revealed as it is alone, to within a millisecond.
+- That a long text takes time in proportion to its size, which texts are too large, and which character a refusal names.
 
 ## What's checked at run time
 

@@ -1,5 +1,5 @@
 // Gives every pixel of a letter a time from its pen paths, so that a handwriting lesson can reveal
-// the strokes cleanly through loops and crossings.
+// the strokes cleanly through loops and crossings. With an alphabet, it does so for any text.
 
 pub module
 

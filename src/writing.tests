@@ -105,7 +105,7 @@ test "a text that can't be written is refused, before its picture is made" {
   expect write("lxz") fails TextProblem.missing('x')
   expect Writing(Alphabet([Letter { ..l(), step: 1 << 32 }], 10), "ll") fails Problem.bad_size
 
-  // This picture is just within the limit, and would take 20 GB to time.
+  // This picture is just within the limit, at 2^32 pixels.
   vast = Alphabet([Letter { ..m(), step: (1 << 32) - 20 }], 10)
   expect Writing(vast, "mm", Pace { lift: 0s }) fails Problem.bad_pace
   expect Writing(vast, "mm", Pace { lift: 500h }) fails Problem.too_long
