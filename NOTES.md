@@ -1,10 +1,10 @@
 # Notes
 
 ## Open questions
-None.
+- Should lagging ink be allowed to appear after the pencil lifts? The ticket for the lag has each pixel appear that much later, but near a stroke's end, that breaks rule 7. Rule 7 is kept, so that ink appears all at once, in its stroke's last millisecond. With a lag of 100 ms, a lone m from the ticket's case 6 shows pixel (19, 0) at 590, and not at 683. Letting it trail into the lift would need a change to rule 7, and a rule for a lag that's longer than the lift.
 
 ## Rules that must always hold
-Rules 1 to 7 hold for a word's lesson as they do for a letter's.
+Rules 1 to 7 and 9 to 11 hold for a word's lesson as they do for a letter's.
 
 1. The last frame is exactly the letter that I gave. For a text, it's exactly my letters, left to right by their steps, with their baselines level and the darker ink where they overlap.
 2. Ink never disappears while the lesson plays forward.
@@ -14,6 +14,9 @@ Rules 1 to 7 hold for a word's lesson as they do for a letter's.
 6. Playing paints only the pixels that have just come due, each of them once.
 7. No ink appears while the pencil is lifted.
 8. A letter that no neighbor overlaps, reaches or joins is revealed just as it is alone: each pixel at the same point of the same stroke, to within a millisecond.
+9. With no lag, every lesson is exactly as it was before a pace had one.
+10. A lag never makes a pixel appear sooner, or later by more than the lag.
+11. At every moment, the pencil is just where it would be with no lag.
 
 ## Other rules
 - Lessons come only from teachers. So nothing limits the length of a line but the lesson's 49 days, and that's checked after measuring. 10,000 points that zigzag across a picture 1000 pixels wide take about 800 MB.
@@ -24,7 +27,9 @@ Rules 1 to 7 hold for a word's lesson as they do for a letter's.
 - Ink that no stroke leads to is stray. It's kept, and appears as its letter's last stroke ends. A forgotten stroke that touches another appears with that one, and isn't reported.
 - A lesson begins and ends with a lift, so its first frame is blank and its last is held for a moment.
 - While it's lifted between strokes, the pencil glides straight from the end of one to the start of the next.
-- Moments are rounded up to whole milliseconds, and a pace's `lift` and `dot` are rounded down. A lift has to be at least 1 ms.
+- Moments are rounded up to whole milliseconds, and a pace's `lift`, `dot` and `lag` are rounded down. A lift has to be at least 1 ms.
+- A lag delays ink that's within reach, and ink that's joined to it, but never past the end of its stroke. It doesn't delay stray ink, or change a pixel's stroke, the lesson's length, or a letter's start and end.
+- A lag is 0 unless it's given. A negative one is an impossible pace, even if it's under a millisecond. No lag is too long.
 - A pixel is within reach if its middle is, including exactly at the limit. It appears all at once, at its full amount of ink.
 - A measured reach ends where the ink is half as dark as the shape's darkest, and is at least 0.75 pixels.
 - A line may run past its ink by about a quarter of the stroke's width and 2 pixels, without changing its reach.
@@ -46,6 +51,7 @@ Rules 1 to 7 hold for a word's lesson as they do for a letter's.
 - In a joined-up alphabet, the pencil stays down if a letter's last stroke that doesn't wait ends at most 2 pixels from where the word's next letter starts. It goes straight across at its usual speed, with the reach that the first part ended with.
 - A gap is measured in floating point, like a reach. So one that's exactly 2 in decimals, such as from 14.01 to 16.01, may round either way, but does so everywhere in a text.
 - Joined strokes count as one, so a pace's `dot` is the least time for the whole of it, and not for each part. A part starts and ends as the pencil passes, rounded up to a whole millisecond, and the last part ends as the pencil lifts.
-- A pixel that no stroke reaches follows the letter that's darkest there, or the first in the text of those that tie. It appears at the same point of the same stroke as when that letter is alone. If it's stray there, it counts as stray, and appears as that letter's last stroke ends, even if that one waits.
+- A pixel that no stroke reaches follows the letter that's darkest there, or the first in the text of those that tie. It appears at the same point of the same stroke as when that letter is alone with no lag, and the lag is added to that. If it's stray there, it counts as stray, and appears as that letter's last stroke ends, even if that one waits.
+- Lagging ink carries on across a join. So a joined letter's last ink can appear after its reported end, and after its stray ink.
 - For each letter of a text, the caller is told its picture's top left corner, when its first stroke starts, and when its last stroke that doesn't wait ends.
 - A text takes time in proportion to its picture and points. Letters that overlap each cost their own picture.
