@@ -19,7 +19,7 @@ Problem is Shown {
       :bad_point(i) => "stroke {i} has a point that's far outside the picture, or isn't a number"
       :bad_reach(i) => "stroke {i} needs a reach that's positive and finite"
       :bad_pace =>
-        "a pace needs a positive, finite speed, a lift of 1ms or more and a dot of 0s or more"
+        "a pace needs a positive, finite speed, a lift of 1ms or more and no negative dot or lag"
       :too_long => "the lesson would last more than 2^32 - 1 milliseconds (49 days)"
     }
   }

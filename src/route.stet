@@ -14,6 +14,8 @@ pub data Pace {
   lift: Duration = 400ms,
   // The least time that the pencil stays down, so that a dot can be seen being made.
   dot: Duration = 150ms,
+  // How long the ink trails the pencil. What's still to come as a stroke ends appears then.
+  lag: Duration = 0s,
 }
 
 // While the pencil is lifted, `stroke` is the one that it's about to draw, or else the last.
@@ -54,7 +56,9 @@ pub fn Route.new(strokes: [List<Piece>], pace: Pace) -> Route fails Problem {
 
   speed = pace.pixels_per_second
   lift = pace.lift.ms()
-  if not (speed > 0.0 and speed.is_finite()) or lift < 1 or pace.dot < 0s { fail :bad_pace }
+  if not (speed > 0.0 and speed.is_finite()) or lift < 1 or pace.dot < 0s or pace.lag < 0s {
+    fail :bad_pace
+  }
 
   var legs = List<Leg>()
   var now = Tick.of(lift) else fail :too_long
@@ -141,7 +145,7 @@ fn Segment.point_at(self, now: F64) -> Point {
 }
 
 pub spec fn Pace.is_possible(self) -> Bool {
-  0.0 < @pixels_per_second < F64.infinity() and @lift >= 1ms and @dot >= 0s
+  0.0 < @pixels_per_second < F64.infinity() and @lift >= 1ms and @dot >= 0s and @lag >= 0s
 }
 
 pub spec fn Route.is_down(self, tick: Int) -> Bool {

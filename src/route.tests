@@ -44,6 +44,7 @@ test "an impossible pace is refused" {
     Pace { pixels_per_second: F64.infinity() },
     Pace { lift: 999us },
     Pace { dot: -1us },
+    Pace { lag: -1us },
   )
 
   expect route_of([line([(0.0, 0.0)], 1.0)], pace) fails :bad_pace

@@ -8,6 +8,7 @@ import ./shape { Shape }
 import ./spread
 import ./stroke { Stroke }
 import ./sweep
+import ./trail
 
 // One pixel's worth of ink. Its index is y * width + x.
 pub data Dab { index: u32, due_ms: Tick, ink: u8 }
@@ -41,6 +42,7 @@ pub fn Timeline.new(take shape: Shape, strokes: [Stroke], pace: Pace = Pace {}) 
   stroke.check(strokes, shape)
   route = Route(reach.pieces(strokes, shape), pace)
   var moments = letter_moments(shape, route)
+  trail.delay(route, pace.lag, edit moments, _ => false)
   stray_count = time_strays(shape.ink, route.legs[route.legs.size - 1].up, edit moments)
   Timeline.of(shape, route, moments, stray_count)
 }
