@@ -178,16 +178,26 @@ fn due_at(all: [Standing], moves: [Move], pace: Pace, x: Int, y: Int) -> Due {
   Due { stroke: move.stroke, moment: min(move.start + elapsed, move.end) }
 }
 
+// The same, with a lag. It doesn't delay stray ink, or any ink past the end of its stroke.
+fn Due.lagged(self, lag: Duration, moves: [Move]) -> Due {
+  if @is_stray { return self }
+  last = moves.last_where(move => move.stroke == @stroke) else panic("every stroke is drawn")
+  Due { ..self, moment: min(@moment + F64(lag.ms()), last.end) }
+}
+
 fn rounded_up(ms: F64) -> Duration {
   Duration.from_ms(ms.ceil().to_int() else panic("not a number"))
 }
 
-test "a text's picture, letters, pencil and ink agree with a plain version" (seed: u64) {
+test "a text's picture, letters, pencil and ink agree with a plain version" (seed: u64, delay: u8) {
   set_time_limit(120s)
   job = random_job(seed)
   pace = each(Pace {}, Pace { pixels_per_second: 2000.0, lift: 1ms, dot: 0s })
-  Writing { timeline, letters } =
-    Writing(Alphabet(job.letters, job.space_step, job.is_joined_up), job.text, pace)
+
+  // Up to a little more than the time of a usual stroke, at either pace.
+  lag = each(0s, (pace.dot + 10ms) * delay / 200)
+  alphabet = Alphabet(job.letters, job.space_step, job.is_joined_up)
+  Writing { timeline, letters } = Writing(alphabet, job.text, Pace { ..pace, lag })
   all = job.standing()
   var moves = moves_of(all, job.is_joined_up)
   set_times(edit moves, pace)
@@ -219,7 +229,8 @@ test "a text's picture, letters, pencil and ink agree with a plain version" (see
     (x, y) = (index % shape.width, index / shape.width)
     expect ink == try all.map(each => each.ink_at(x, y)).max()
     if ink == 0 { continue }
-    (timing, due) = (try timeline.timing_at(x, y), due_at(all, moves, pace, x, y))
+    timing = try timeline.timing_at(x, y)
+    due = due_at(all, moves, pace, x, y).lagged(lag, moves)
     expect timing.stroke == due.stroke
     expect -0.001 < F64(timing.moment.ms()) - due.moment < 1.001
     if due.is_stray {

@@ -1,10 +1,12 @@
-import ./alphabet { Letter }
+import ./alphabet { Alphabet, Letter }
 import ./helpers { random_mixed_letter }
 import ./player { Player }
+import ./problem { Problem }
 import ./route { Pace }
 import ./samples { inked, m, thin }
 import ./stroke { Point }
 import ./timeline { Timeline }
+import ./writing { Writing }
 
 const lagging = Pace { lag: 100ms }
 
@@ -79,7 +81,10 @@ test "however long the lag, ink stays on its own stroke" {
   expect timeline.duration() == 1500ms
 }
 
-test "a negative lag is refused" { expect alone(u(), Pace { lag: -1ms }) fails :bad_pace }
+test "a negative lag is refused" {
+  expect alone(u(), Pace { lag: -1ms }) fails :bad_pace
+  expect Writing(Alphabet([u()], 10), "u", Pace { lag: -1ms }) fails Problem.bad_pace
+}
 
 // A stray pixel is due as the last stroke ends, so in one letter it needs no case of its own.
 test "a letter's pixel waits for the lag or its stroke's end, and nothing else changes" (
@@ -104,4 +109,37 @@ test "a letter's pixel waits for the lag or its stroke's end, and nothing else c
     expect due(lagged, x, y)
       == due(prompt, x, y).map(((stroke, moment)) => (stroke, min(moment + lag, ends[stroke])))
   }
+}
+
+fn times(text: Writing) -> List<(Int, Int)> {
+  text.letters.map(letter => (letter.start.ms(), letter.end.ms()))
+}
+
+test "in a text, a serif trails, a speck doesn't, and the letters keep their times" {
+  rr = Writing(Alphabet([r()], 10), "rr", lagging)
+  expect due(rr.timeline, 45, 2) == (1, 1243) and due(rr.timeline, 60, 4) == (1, 1380)
+  expect times(rr) == [(400, 690), (1090, 1380)] and rr.timeline.duration() == 1780ms
+}
+
+test "ink trails across a join" {
+  mu = Writing(Alphabet([m(), u()], 10, is_joined_up: true), "mu", lagging)
+  expect due(mu.timeline, 19, 0) == (0, 683) and due(mu.timeline, 21, 0) == (0, 703)
+  expect due(mu.timeline, 30, 0) == (0, 793)
+  expect times(mu) == [(400, 590), (610, 900)] and mu.timeline.duration() == 1300ms
+}
+
+test "a serif trails past its own letter's end if that's joined, and a speck still doesn't" {
+  shape = inked(20, 3, 255, (x, y) => y == 0 or x == 19 or (x, y) == (5, 2))
+  hooked = Letter { ..m(), shape, baseline: 3 }
+  mm = Writing(Alphabet([hooked], 10, is_joined_up: true), "mm", lagging)
+  expect times(mm) == [(400, 590), (610, 800)] and mm.timeline.stray_count == 2
+  expect due(mm.timeline, 19, 2) == (0, 683) and due(mm.timeline, 5, 2) == (0, 590)
+  expect due(mm.timeline, 40, 2) == (0, 800) and due(mm.timeline, 26, 2) == (0, 800)
+}
+
+test "a speck trails if a neighbor reaches it" {
+  shape = inked(20, 3, 255, (x, y) => y == 0 or (x, y) == (15, 2))
+  specked = Letter { ..m(), shape, baseline: 3, step: 10 }
+  mu = Writing(Alphabet([specked, u()], 10), "mu", lagging)
+  expect due(mu.timeline, 15, 2) == (1, 1133) and mu.timeline.stray_count == 0
 }

@@ -9,6 +9,7 @@ import ./route { Pace, Route, Span, Tick }
 import ./shape { Shape }
 import ./sweep
 import ./timeline { Timeline, keeps_reached, letter_moments }
+import ./trail
 
 // (x, y) is the top left corner of its picture. `start` is when its first stroke starts, and `end`
 // is when its last stroke that doesn't wait ends.
@@ -66,6 +67,7 @@ fn time_ink(layout: Layout, take route: Route, spans: [List<Span>], pace: Pace) 
 
   shape = layout.picture()
   var untimed = PixelSet.of_ink(shape.ink), moments = List.filled(shape.ink.size, Tick(0))
+  var led_to = copy untimed  // All the ink, until some is found to be stray.
   sweep.time_reached(shape, route, edit untimed, edit moments)
 
   // A pixel is timed only once, so of the letters that are darkest there, it follows the first.
@@ -89,14 +91,16 @@ fn time_ink(layout: Layout, take route: Route, spans: [List<Span>], pace: Pace) 
       shape,
       edit untimed,
       edit moments,
+      edit led_to,
     )
   }
 
+  trail.delay(route, pace.lag, edit moments, i => not led_to.has(i))
   Timeline.of(shape, route, moments, stray_count)
 }
 
-// Times each pixel in `untimed` where the letter is as dark as the picture, and removes it. Returns
-// how many of them are stray.
+// Times each pixel in `untimed` where the letter is as dark as the picture, and removes it. Those
+// that are stray are removed from `led_to` too, and it returns how many they are.
 fn follow(
   letter: Placed,
   solo: Solo,
@@ -104,6 +108,7 @@ fn follow(
   shape: Shape,
   edit untimed: PixelSet,
   edit moments: [Tick],
+  edit led_to: PixelSet,
 ) -> Size {
   require moments.size == shape.ink.size
   proved require letter.right() <= shape.width
@@ -147,7 +152,7 @@ fn follow(
       own_index = y * own.width + index - start
       if own.ink[own_index] == shape.ink[index] {
         moments[index] = solo.moment_in_text(own_index, spans)
-        if solo.is_stray(own_index) { stray_count += 1 }
+        if solo.is_stray(own_index) and led_to.remove(index) { stray_count += 1 }
         _ = untimed.remove(index)
       }
 
@@ -158,7 +163,7 @@ fn follow(
   stray_count
 }
 
-// How a letter is revealed when it's alone.
+// How a letter is revealed when it's alone, with no lag.
 type Solo { route: Route, moments: List<Tick> }
 
 fn Solo.new(glyph: Glyph, pace: Pace) -> Solo fails Problem {

@@ -39,8 +39,9 @@ test "letters are written in turn, each where it stands" {
 }
 
 test "a text of one letter is just that letter's lesson" {
-  letter = letters()[each(0..letters().size)]
-  expect write("{letter.character}").timeline == Timeline(letter.shape, letter.strokes)
+  (letter, pace) = (letters()[each(0..letters().size)], each(Pace {}, Pace { lag: 100ms }))
+  expect Writing(Alphabet(letters(), 10), "{letter.character}", pace).timeline
+    == Timeline(letter.shape, letter.strokes, pace)
 }
 
 test "an i's dot waits for the end of its word" {
@@ -203,7 +204,7 @@ test "a letter that no neighbor overlaps, reaches or joins is revealed as it is 
 ) {
   set_time_limit(120s)
   (a, b) = (lone_letter('a', seed), lone_letter('b', other))
-  pace = each(Pace {}, Pace { pixels_per_second: 7.3, lift: 1ms, dot: 0s })
+  pace = each(Pace {}, Pace { pixels_per_second: 7.3, lift: 1ms, dot: 0s }, Pace { lag: 100ms })
   text = Writing(Alphabet([a, b], 3, is_joined_up: true), "b bab", pace)
   (alone, beside) = (Timeline(a.shape, a.strokes, pace), Timeline(b.shape, b.strokes, pace))
   expect text.timeline.stray_count == alone.stray_count + 3 * beside.stray_count
@@ -237,7 +238,8 @@ test "a long text takes time in proportion to its picture and points" {
   bar = line(List.filled_by(21, x => (F64(x), 5.5)), given)
   letter = Letter { ..t(), strokes: [bar, line([(2.5, 0.0), (2.5, 20.0)], given)], step: 20 }
   is_joined_up = each(false, true)
-  text = Writing(Alphabet([letter], 10, is_joined_up), "t".repeat(count))
+  pace = Pace { lag: each(0s, 100ms) }
+  text = Writing(Alphabet([letter], 10, is_joined_up), "t".repeat(count), pace)
   expect text.size() == (20 * count, 20) and text.timeline.dabs.size == 39 * count
   expect text.timeline.pencil_at(text.letters[count - 1].end).stroke
     == if is_joined_up { 0 } else { count - 1 }
