@@ -25,9 +25,10 @@ pub type Timeline {
   // there are more than a few specks, a stroke is missing.
   pub readonly stray_count: Size,
   route: Route,
+  lag: Duration,
   moments: List<Tick>,
 }
-  claim keeps_reached(@shape, @route, @moments)
+  claim @lag >= 0s and keeps_reached(@shape, @route, @lag, @moments)
   claim every i, ink in @shape.ink { ink == 0 or @route.is_down(@moments[i]) }
   claim lists_the_ink(@dabs, @shape.ink, @moments) and has_no_pixel_twice(@dabs)
   claim @dabs.sorted((a, b) => a.due_ms < b.due_ms)
@@ -36,6 +37,7 @@ pub type Timeline {
 pub fn Timeline.new(take shape: Shape, strokes: [Stroke], pace: Pace = Pace {}) -> Timeline
     fails Problem {
   claim if succeeds { identical(result.shape, old shape) and result.draws(strokes) }
+  claim if succeeds { result.lags_by(pace.lag) }
   claim (succeeds or fails :too_long)
     == (stroke.are_well_formed(strokes, old shape) and pace.is_possible())
 
@@ -44,27 +46,29 @@ pub fn Timeline.new(take shape: Shape, strokes: [Stroke], pace: Pace = Pace {}) 
   var moments = letter_moments(shape, route)
   trail.delay(route, pace.lag, edit moments, _ => false)
   stray_count = time_strays(shape.ink, route.legs[route.legs.size - 1].up, edit moments)
-  Timeline.of(shape, route, moments, stray_count)
+  Timeline.of(shape, route, pace.lag, moments, stray_count)
 }
 
 internal fn Timeline.of(
   take shape: Shape,
   take route: Route,
+  lag: Duration,
   take moments: List<Tick>,
   stray_count: Size,
 ) -> Timeline {
-  proved require keeps_reached(shape, route, moments)
+  proved require lag >= 0s and keeps_reached(shape, route, lag, moments)
   proved require every i, ink in shape.ink { ink == 0 or route.is_down(moments[i]) }
 
   claim identical(result.shape, old shape) and identical(result.route, old route)
+  claim result.lags_by(lag)
 
   dabs = sorted_dabs(shape.ink, moments)
-  Timeline { shape, dabs, stray_count, route, moments }
+  Timeline { shape, dabs, stray_count, route, lag, moments }
 }
 
-// Returns the moment of each of one letter's pixels, or 0 for paper and for stray ink.
+// Returns the moment of each of one letter's pixels with no lag, or 0 for paper and for stray ink.
 pub fn letter_moments(shape: Shape, route: Route) -> List<Tick> {
-  claim keeps_reached(shape, route, result)
+  claim keeps_reached(shape, route, 0s, result)
   claim every moment in result { moment == 0 or route.is_down(moment) }
 
   var untimed = PixelSet.of_ink(shape.ink), moments = List.filled(shape.ink.size, Tick(0))
@@ -142,11 +146,11 @@ pub spec fn Timeline.ink_at(self, index: Int, now: Duration) -> u8 {
   if is_due { @shape.ink[index] } else { 0 }
 }
 
-// There's a moment for each pixel, and ink that the route reaches has that of its first touch.
-pub spec fn keeps_reached(shape: Shape, route: Route, moments: [Tick]) -> Bool {
+// There's a moment for each pixel, and that of ink that the route reaches trails its first touch.
+pub spec fn keeps_reached(shape: Shape, route: Route, lag: Duration, moments: [Tick]) -> Bool {
   moments.size == shape.ink.size and every i, ink in shape.ink {
     if ink != 0 and sweep.first_in_route(shape, route, route.legs.size, i) is some(moment) {
-      moments[i] == moment
+      trail.trails(route, lag, moment, moments[i])
     }
   }
 }
@@ -174,6 +178,8 @@ pub spec fn Timeline.draws(self, strokes: [Stroke]) -> Bool {
     and every i, leg in @route.legs { reach.follows(pieces_of(leg.segments), strokes[i]) }
 }
 
+pub spec fn Timeline.lags_by(self, lag: Duration) -> Bool { @lag == lag }
+
 // Whether a pixel is within reach of any part of a stroke.
 pub spec fn Timeline.reaches(self, stroke: Int, index: Int) -> Bool {
   leg = @route.legs.get(stroke) else return false
@@ -195,13 +201,14 @@ pub proof fn the_earlier_stroke_wins(timeline: Timeline, x: Int, y: Int, stroke:
   }
 }
 
-// Within that stroke, it's due just when the first segment to reach it does so.
+// Within that stroke, it's due just a lag after the first segment to reach it does so, or as the
+// stroke ends if that's sooner.
 pub proof fn the_earlier_pass_wins(timeline: Timeline, x: Int, y: Int, segment: Int) {
   spec index = y * timeline.shape.width + x
 
   claim if timeline.timing_at(x, y) is some(timing)
       and timeline.touch(timing.stroke, segment, index) is some(moment)
       and every earlier in 0..segment { timeline.touch(timing.stroke, earlier, index) is none } {
-    timing.moment == moment * 1ms
+    timing.moment == min(moment + timeline.lag.ms(), timeline.route.legs[timing.stroke].up) * 1ms
   }
 }

@@ -6,6 +6,15 @@ import ./route { Route, Tick }
 // lifted, so a pixel is never delayed past the end of its stroke.
 pub fn delay(route: Route, lag: Duration, edit moments: [Tick], is_stray: fn(Size) -> Bool) {
   require lag >= 0s
+  proved require every moment in moments { moment == 0 or route.is_down(moment) }
+
+  claim every i, before in old moments {
+    if before == 0 or is_stray(i) {
+      moments[i] == before
+    } else {
+      trails(route, lag, before, moments[i])
+    }
+  }
 
   if lag < 1ms { return }
   var stroke = 0
@@ -18,5 +27,12 @@ pub fn delay(route: Route, lag: Duration, edit moments: [Tick], is_stray: fn(Siz
     }
 
     moment = Tick(min(Int(moment) + lag.ms(), Int(route.legs[stroke].up)))
+  }
+}
+
+// Whether `after` is a lag later than `before`, or at the end of its stroke if that's sooner.
+pub spec fn trails(route: Route, lag: Duration, before: Tick, after: Tick) -> Bool {
+  any leg in route.legs {
+    leg.down <= before <= leg.up and after == min(before + lag.ms(), leg.up)
   }
 }

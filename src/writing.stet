@@ -34,6 +34,8 @@ pub fn Writing.new(alphabet: Alphabet, text: Str, pace: Pace = Pace {}) -> Writi
     }
   }
 
+  claim if succeeds { result.timeline.lags_by(pace.lag) }
+
   layout = Layout(alphabet, text.char_list())
   order = Order(layout.letters, alphabet.is_joined_up)
   route = Route(order.strokes, pace)
@@ -62,8 +64,13 @@ fn time_ink(layout: Layout, take route: Route, spans: [List<Span>], pace: Pace) 
     every span in own { route.is_down_in(span) }
   }
 
-  claim if succeeds { layout.is_shown_by(result.shape) }
-  claim if pace.is_possible() { succeeds or fails :too_long }
+  proved require pace.is_possible()
+
+  claim if succeeds {
+    layout.is_shown_by(result.shape) and result.lags_by(pace.lag)
+  }
+
+  claim succeeds or fails :too_long
 
   shape = layout.picture()
   var untimed = PixelSet.of_ink(shape.ink), moments = List.filled(shape.ink.size, Tick(0))
@@ -83,6 +90,14 @@ fn time_ink(layout: Layout, take route: Route, spans: [List<Span>], pace: Pace) 
       }
     }
 
+    invariant keeps_reached(shape, route, 0s, moments)
+    invariant every index in 0..shape.ink.size {
+      if shape.ink[index] != 0
+          and sweep.first_in_route(shape, route, route.legs.size, index) is not none {
+        led_to.holds(index)
+      }
+    }
+
     if not solos.has(letter.character) { solos[letter.character] = Solo(letter.glyph, pace) }
     stray_count += follow(
       letter,
@@ -96,7 +111,7 @@ fn time_ink(layout: Layout, take route: Route, spans: [List<Span>], pace: Pace) 
   }
 
   trail.delay(route, pace.lag, edit moments, i => not led_to.has(i))
-  Timeline.of(shape, route, moments, stray_count)
+  Timeline.of(shape, route, pace.lag, moments, stray_count)
 }
 
 // Times each pixel in `untimed` where the letter is as dark as the picture, and removes it. Those
@@ -122,6 +137,10 @@ fn follow(
     moments,
     i => is_darkest(letter, shape, i),
   )
+
+  claim every i: Size {
+    led_to.holds(i) or not (old led_to).holds(i) or (old untimed).holds(i)
+  }
 
   own = letter.glyph.shape
   var stray_count: Size = 0
