@@ -1,11 +1,13 @@
 // Rules about several calls. This file is here only for its proofs.
 
+import ./alphabet { Alphabet }
 import ./player { Player }
-import ./problem { Problem }
+import ./problem { Problem, TextProblem }
 import ./route { Pace }
 import ./shape { Shape }
 import ./stroke { Stroke }
-import ./timeline { Timeline }
+import ./timeline { Timeline, a_delay_does_no_harm }
+import ./writing { Writing }
 
 pub type Elapsed = Duration where it >= 0s
 
@@ -97,4 +99,32 @@ pub fn a_lift_paints_nothing(edit player: Player, elapsed: Elapsed) {
 
   player.advance(elapsed)
   prove every dab in player.painted() { player.timeline.pencil_at(dab.due_ms * 1ms).is_down }
+}
+
+// A lag changes nothing in a letter's lesson but when its ink appears.
+pub fn a_lag_only_delays_a_letters_ink(
+  shape: Shape,
+  strokes: [Stroke],
+  pace: Pace,
+) -> ProofOnly<Bool> fails Problem {
+  claim if succeeds { result }
+
+  lagged = Timeline(shape, strokes, pace)
+  prompt = Timeline(shape, strokes, Pace { ..pace, lag: 0s })
+  proof a_delay_does_no_harm(lagged, prompt)
+  proof_only(lagged.is_at_most_behind(prompt, pace.lag))
+}
+
+// The same goes for a text, whose letters keep their starts and ends.
+pub fn a_lag_only_delays_a_texts_ink(alphabet: Alphabet, text: Str, pace: Pace) -> ProofOnly<Bool>
+    fails TextProblem | Problem {
+  claim if succeeds { result }
+
+  lagged = Writing(alphabet, text, pace)
+  prompt = Writing(alphabet, text, Pace { ..pace, lag: 0s })
+  proof a_delay_does_no_harm(lagged.timeline, prompt.timeline)
+  proof_only(
+    lagged.timeline.is_at_most_behind(prompt.timeline, pace.lag)
+      and lagged.letters == prompt.letters
+  )
 }

@@ -60,12 +60,19 @@ pub fn Route.new(strokes: [List<Piece>], pace: Pace) -> Route fails Problem {
     fail :bad_pace
   }
 
+  timetable(strokes, speed, lift, pace.dot.ms())
+}
+
+// It isn't given the lag, so a lag can't move the pencil. `lift` and `dot` are in ticks.
+fn timetable(strokes: [List<Piece>], speed: F64, lift: Int, dot: Int) -> Route fails Problem {
+  proved require not strokes.is_empty() and lift >= 1 and dot >= 0
+
   var legs = List<Leg>()
   var now = Tick.of(lift) else fail :too_long
   for stroke in strokes {
     segments = time_segments(stroke, now, speed)
     arrival = segments[segments.size - 1].end.ceil().to_int(0, Tick.max_value()) else fail :too_long
-    up = Tick.of(max(arrival, now + pace.dot.ms())) else fail :too_long
+    up = Tick.of(max(arrival, now + dot)) else fail :too_long
     legs.push(Leg { down: now, up, segments })
     now = Tick.of(up + lift) else fail :too_long
   }

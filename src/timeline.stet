@@ -60,7 +60,7 @@ internal fn Timeline.of(
   proved require every i, ink in shape.ink { ink == 0 or route.is_down(moments[i]) }
 
   claim identical(result.shape, old shape) and identical(result.route, old route)
-  claim result.lags_by(lag)
+  claim result.lags_by(lag) and identical(result.moments, old moments)
 
   dabs = sorted_dabs(shape.ink, moments)
   Timeline { shape, dabs, stray_count, route, lag, moments }
@@ -211,4 +211,31 @@ pub proof fn the_earlier_pass_wins(timeline: Timeline, x: Int, y: Int, segment: 
       and every earlier in 0..segment { timeline.touch(timing.stroke, earlier, index) is none } {
     timing.moment == min(moment + timeline.lag.ms(), timeline.route.legs[timing.stroke].up) * 1ms
   }
+}
+
+// It has another's picture, length and pencil. Each pixel is on the same stroke, and appears no
+// sooner, and at most `lag` later.
+pub spec fn Timeline.is_at_most_behind(self, prompt: Timeline, lag: Duration) -> Bool {
+  identical(@shape, prompt.shape)
+    and @duration() == prompt.duration()
+    and (every now: Duration { identical(@pencil_at(now), prompt.pencil_at(now)) })
+    and every x in 0..@shape.width {
+      every y in 0..@shape.height {
+        if prompt.timing_at(x, y) is some(before) {
+          @timing_at(x, y) is some(after)
+            and after.stroke == before.stroke
+            and before.moment <= after.moment <= before.moment + lag
+        }
+      }
+    }
+}
+
+// That holds for two timelines that differ only in that some of one's moments trail the other's.
+pub proof fn a_delay_does_no_harm(lagged: Timeline, prompt: Timeline) {
+  require identical(lagged.shape, prompt.shape), identical(lagged.route, prompt.route)
+  require every i, before in prompt.moments {
+    lagged.moments[i] == before or trail.trails(lagged.route, lagged.lag, before, lagged.moments[i])
+  }
+
+  claim lagged.is_at_most_behind(prompt, lagged.lag)
 }

@@ -42,7 +42,11 @@ pub fn Writing.new(alphabet: Alphabet, text: Str, pace: Pace = Pace {}) -> Writi
   spans =
     order.parts.map(parts => parts.map(part => route.legs[part.stroke].span(part.first, part.end)))
   letters = List.filled_by(layout.letters.size, i => written(layout.letters[i], spans[i]))
-  Writing { timeline: time_ink(layout, route, spans, pace), letters }
+  shape = layout.picture()
+  var (moments, led_to, stray_count) =
+    text_moments(layout, shape, route, spans, Pace { ..pace, lag: 0s })
+  trail.delay(route, pace.lag, edit moments, i => not led_to.has(i))
+  Writing { timeline: Timeline.of(shape, route, pace.lag, moments, stray_count), letters }
 }
 
 fn written(letter: Placed, spans: [Span]) -> WrittenLetter {
@@ -57,22 +61,31 @@ fn written(letter: Placed, spans: [Span]) -> WrittenLetter {
   }
 }
 
+// Returns each pixel's moment with no lag, the ink that a stroke leads to, and how much is stray.
 // `spans` says when the route draws each of each letter's own strokes.
-fn time_ink(layout: Layout, take route: Route, spans: [List<Span>], pace: Pace) -> Timeline
-    fails Problem {
+fn text_moments(
+  layout: Layout,
+  shape: Shape,
+  route: Route,
+  spans: [List<Span>],
+  pace: Pace,
+) -> (List<Tick>, PixelSet, Size) fails Problem {
+  proved require layout.is_shown_by(shape)
   proved require every own in spans {
     every span in own { route.is_down_in(span) }
   }
 
-  proved require pace.is_possible()
-
+  claim if pace.is_possible() { succeeds or fails :too_long }
   claim if succeeds {
-    layout.is_shown_by(result.shape) and result.lags_by(pace.lag)
+    keeps_reached(shape, route, 0s, result.0) and has_reached(shape, route, result.1)
   }
 
-  claim succeeds or fails :too_long
+  claim if succeeds {
+    every i, moment in result.0 {
+      if shape.ink[i] == 0 { moment == 0 } else { route.is_down(moment) }
+    }
+  }
 
-  shape = layout.picture()
   var untimed = PixelSet.of_ink(shape.ink), moments = List.filled(shape.ink.size, Tick(0))
   var led_to = copy untimed  // All the ink, until some is found to be stray.
   sweep.time_reached(shape, route, edit untimed, edit moments)
@@ -86,17 +99,11 @@ fn time_ink(layout: Layout, take route: Route, spans: [List<Span>], pace: Pace) 
           and sweep.first_in_route(shape, route, route.legs.size, index) is none
           and every earlier in 0..i { not is_darkest(layout.letters[earlier], shape, index) }
       } else {
-        ink == 0 or route.is_down(moments[index])
+        if ink == 0 { moments[index] == 0 } else { route.is_down(moments[index]) }
       }
     }
 
-    invariant keeps_reached(shape, route, 0s, moments)
-    invariant every index in 0..shape.ink.size {
-      if shape.ink[index] != 0
-          and sweep.first_in_route(shape, route, route.legs.size, index) is not none {
-        led_to.holds(index)
-      }
-    }
+    invariant keeps_reached(shape, route, 0s, moments) and has_reached(shape, route, led_to)
 
     if not solos.has(letter.character) { solos[letter.character] = Solo(letter.glyph, pace) }
     stray_count += follow(
@@ -110,8 +117,7 @@ fn time_ink(layout: Layout, take route: Route, spans: [List<Span>], pace: Pace) 
     )
   }
 
-  trail.delay(route, pace.lag, edit moments, i => not led_to.has(i))
-  Timeline.of(shape, route, pace.lag, moments, stray_count)
+  (moments, led_to, stray_count)
 }
 
 // Times each pixel in `untimed` where the letter is as dark as the picture, and removes it. Those
@@ -213,6 +219,15 @@ spec fn Writing.shows(self, places: Layout) -> Bool {
       Placed { character, corner, .. } = places.letters[i]
       letter.character == character and letter.x == corner.x and letter.y == corner.y
     }
+}
+
+// The set has all the ink that the route reaches.
+spec fn has_reached(shape: Shape, route: Route, pixels: PixelSet) -> Bool {
+  every i, ink in shape.ink {
+    if ink != 0 and sweep.first_in_route(shape, route, route.legs.size, i) is not none {
+      pixels.holds(i)
+    }
+  }
 }
 
 spec fn is_darkest(letter: Placed, shape: Shape, index: Int) -> Bool {
