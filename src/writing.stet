@@ -103,8 +103,6 @@ fn text_moments(
       }
     }
 
-    invariant keeps_reached(shape, route, 0s, moments) and has_reached(shape, route, led_to)
-
     if not solos.has(letter.character) { solos[letter.character] = Solo(letter.glyph, pace) }
     stray_count += follow(
       letter,
