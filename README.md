@@ -32,15 +32,17 @@ fn main() {
 |-|-|
 | `Shape(width, height, ink)` | Makes a filled letter from its pixels, row by row from the top left. |
 | `Stroke { points, reach }` | A center line, or a dot if it has one point. Leave out `reach`, and it's measured from the ink. |
-| `Pace { pixels_per_second, lift, dot }` | The pencil's speed (100), its pause in the air (400ms), and its least time on the paper (150ms). |
+| `Pace { pixels_per_second, lift, dot, lag }` | The pencil's speed (100), its pause in the air (400ms), its least time on the paper (150ms), and how long the ink trails it (0s). |
 | `Timeline(shape, strokes, pace)` | Times every ink pixel. `pace` is optional. Like `Shape`, it fails with a `Problem` that says what's wrong. |
-| `timeline.timing_at(x, y)` | A pixel's stroke and moment, or none for paper. |
+| `timeline.timing_at(x, y)` | A pixel's stroke and moment, including any lag, or none for paper. |
 | `timeline.dabs`, `.duration()` | The sorted list of ink pixels, and the lesson's length. |
 | `timeline.stray_count` | How many ink pixels no stroke leads to. More than a few means that a stroke is missing. A missing stroke that touches another isn't counted. |
 | `player.advance(elapsed)`, `.seek(moment)` | Plays on, or jumps either way. `elapsed` can't be negative. |
 | `player.picture` | The current frame, laid out like the shape's ink. |
 | `player.painted()`, `.erased()` | What the latest of those calls changed, for a canvas of your own. Read them after each call. |
 | `player.pencil()` | Where to draw the pencil dot over the picture, whether it's down, and its stroke. |
+
+To keep the ink behind the pencil, choose a `lag` of at least the time that the pencil takes to travel half a stroke's width, such as 60ms for a stroke that's 12 pixels wide at the default speed. No ink appears while the pencil is lifted, so whatever is still to come as a stroke ends appears then, all at once. Stray ink doesn't lag.
 
 To watch a word being written in your terminal, build the demo with `stet build demo/main.stet -o tmp/demo`, and run `tmp/demo`.
 
@@ -120,16 +122,17 @@ It prints these frames, one under another. The i's dot and the t's crossbar wait
 
 Letters stand left to right with their baselines level, and the darker ink counts where they overlap. Spaces at the text's ends add nothing.
 
-In a joined-up alphabet, the pencil stays down if a letter's last stroke that doesn't wait ends at most 2 pixels from where the word's next letter starts. The two then count as one stroke. The link between them adds no ink to the picture.
+In a joined-up alphabet, the pencil stays down if a letter's last stroke that doesn't wait ends at most 2 pixels from where the word's next letter starts. The two then count as one stroke. The link between them adds no ink to the picture. Lagging ink carries on across it, so some of a joined letter's ink can appear after its `end`.
 
-A pixel within reach of any strokes belongs to the earliest, whichever letter that's from. Any other follows the letter that's darkest there, or the first of those that tie, and appears as it does when that letter is alone.
+A pixel within reach of any strokes belongs to the earliest, whichever letter that's from. Any other follows the letter that's darkest there, or the first of those that tie, and appears as it does when that letter is alone with no lag. Any lag is then added.
 
 ## How it works
 
 1. Each stroke's reach is measured about every two pixels, however close its points are, as the distance to its nearer edge. At a crossing it's taken from the stretches before and after, or on a short stroke, from the narrowest place between its tips.
 2. A round tip of that size runs along the strokes in order. A pixel's moment is when the tip first touches it.
 3. Ink that's out of reach, such as a serif or a soft edge, takes its moment from the ink that it's joined to.
-4. The pixels are sorted by moment, so a frame costs one binary search and the pixels that change.
+4. Any lag is added to those moments, as far as the end of each one's stroke.
+5. The pixels are sorted by moment, so a frame costs one binary search and the pixels that change.
 
 bench/main.stet times a looped letter whose side is its argument. On one core:
 
@@ -169,9 +172,10 @@ For every letter or text that's accepted, and every call that returns:
 - Seeking to a moment gives the same picture as playing up to it, however the time is cut into frames.
 - The picture has just the pixels whose moments have come. `painted()` has just those that came due in the latest step, and `erased()` just those that it went back past.
 - No pixel is in the list twice. Playing a lesson from start to end paints each ink pixel exactly once, and never paper.
-- A pixel within reach of several strokes belongs to the earliest. It's due just when the first part of that stroke to reach it does so, so a loop's later pass takes nothing from an earlier one.
+- A pixel within reach of several strokes belongs to the earliest. It's due just a lag after the first part of that stroke to reach it does so, or as the stroke ends if that's sooner. So a loop's later pass takes nothing from an earlier one.
 - In one letter's own lesson, the strokes are yours, in your order. Each is one unbroken line that starts at its first point and visits all the others, with the reach that you gave it, if you gave one.
 - A pixel appears at the moment that `timing_at` gives, and `pencil()` is then down, on the stroke that it names. A step paints nothing if the pencil is lifted all through it.
+- Compared with the same lesson with no lag, each pixel is on the same stroke, and appears no sooner, and no more than the lag later. The pencil is the same at every moment, and so are the lesson's length and a text's `letters`.
 
 It's also proved that a letter with well-formed strokes and a possible pace is refused only as `too_long`, and that every other letter is refused.
 
@@ -197,6 +201,7 @@ The proofs stop at the geometry. In them, "within reach", the moment of a touch 
 - That harder crossings of two bars are clean to within 1.75 pixels: lines from a tablet, a later stroke that ends at the crossing, a dot with a stroke through it (plus the length of its slide, if the tap slid), and 800 short strokes whose lines run into or past their tips. A longer search of those last finds a worse flaw in about one case in 5,000. Crosses whose bars are 1 to 4 pixels wide, with arms of 1 to 6, are exact.
 - That closely spaced points and very long lines don't make it slow.
 - Which moment goes to ink that's out of reach, which is compared with a plain version, and `stray_count`.
+- That a lag delays such ink as it does the rest, unless it's stray.
 - The pencil's position and pace, that it takes a stroke's points in order, and that it's at the ink that it reaches.
 - Which points are too far away, which lessons are too long, and which `Problem` a bad stroke gets.
 - Which strokes a text has, their order, their joins and their reaches, each letter's `start` and `end`, and which letter a pixel follows when it's out of reach. These are compared with a plain version on random alphabets and texts.

@@ -16,7 +16,7 @@ pub fn delay(route: Route, lag: Duration, edit moments: [Tick], is_stray: fn(Siz
     }
   }
 
-  // No pixel is sooner, or later by more than the lag, and with no lag nothing changes.
+  // No pixel is sooner, or later by more than the lag. So with no lag, nothing changes.
   claim every i, before in old moments { before <= moments[i] <= before + lag.ms() }
 
   if lag < 1ms { return }

@@ -1,5 +1,5 @@
 import ./alphabet { Alphabet, Letter }
-import ./helpers { random_mixed_letter }
+import ./helpers { line, random_mixed_letter, solid }
 import ./player { Player }
 import ./problem { Problem }
 import ./route { Pace }
@@ -79,6 +79,14 @@ test "however long the lag, ink stays on its own stroke" {
   timeline = Timeline(inked(3, 1, 255, (x, _) => x != 1), strokes, pace)
   expect due(timeline, 0, 0) == (0, 550) and due(timeline, 2, 0) == (1, 1100)
   expect timeline.duration() == 1500ms
+}
+
+test "the README's lag keeps a wide stroke's ink behind the pencil" {
+  lag = each(0s, 60ms)
+  timeline = Timeline(solid(100, 12), [line([(0.0, 6.0), (100.0, 6.0)])], Pace { lag })
+  leads =
+    timeline.dabs.map(dab => F64(dab.index % 100) + 0.5 - timeline.pencil_at(dab.due_ms * 1ms).at.x)
+  expect if lag == 0s { leads.any(lead => lead > 5.5) } else { leads.all(lead => lead <= 0.0) }
 }
 
 test "a negative lag is refused" {
