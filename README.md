@@ -165,28 +165,38 @@ Lines are taken as given, each stroke is measured without looking at the others,
 
 ## What's proved
 
-For every letter or text that's accepted, and every call that returns:
+These hold for every letter or text that's accepted, in every call that doesn't panic.
 
 - The first frame is blank, and the last frame is exactly the shape that you gave, or for a text, the picture that's described below.
 - Playing forward never removes or changes ink.
 - Seeking to a moment gives the same picture as playing up to it, however the time is cut into frames.
 - The picture has just the pixels whose moments have come. `painted()` has just those that came due in the latest step, and `erased()` just those that it went back past.
-- No pixel is in the list twice. Playing a lesson from start to end paints each ink pixel exactly once, and never paper.
-- A pixel within reach of several strokes belongs to the earliest. It's due just a lag after the first part of that stroke to reach it does so, or as the stroke ends if that's sooner. So a loop's later pass takes nothing from an earlier one.
-- In one letter's own lesson, the strokes are yours, in your order. Each is one unbroken line that starts at its first point and visits all the others, with the reach that you gave it, if you gave one.
-- A pixel appears at the moment that `timing_at` gives, and `pencil()` is then down, on the stroke that it names. A step paints nothing if the pencil is lifted all through it.
-- Compared with the same lesson with no lag, each pixel is on the same stroke, and appears no sooner, and no more than the lag later. The pencil is the same at every moment, and so are the lesson's length and a text's `letters`.
+- No pixel is in `dabs` twice. Playing a lesson from start to end paints each ink pixel exactly once, and never paper.
+- A pixel within reach of several strokes belongs to the earliest. Where a stroke crosses itself, the pixel belongs to the earlier pass.
+- A pixel within reach appears when the pencil's tip first touches it, plus the lag, but never after its stroke ends.
+- A pixel appears at the moment that `timing_at` gives, and `pencil()` is then down, on the stroke that it names. No ink appears while the pencil is lifted.
+- A lag never makes a pixel appear sooner, later by more than the lag, or on another stroke. It doesn't change the pencil, the lesson's length or a text's `letters`.
 
-It's also proved that a letter with well-formed strokes and a possible pace is refused only as `too_long`, and that every other letter is refused.
+For one letter:
+
+- Its lesson has your strokes, in your order. Each is one unbroken line that starts at its first point and visits all the others, with the reach that you gave it, if you gave one.
+- It's refused if its strokes are malformed or its pace is impossible, and otherwise only as `too_long`. Strokes are malformed if there are none, or if one has no points, a point far outside the picture, or a reach that isn't positive and finite.
 
 For alphabets and texts:
 
-- An alphabet is accepted just when its numbers are in range, its strokes are well formed, and no character is repeated or is the space. It keeps each letter's own picture, numbers and strokes.
-- A text's picture has its letters in order, each one to the right of the last by that one's step and those of any spaces, with their baselines level. It's just big enough for them, and each pixel has the darkest ink that any of them has there.
+- An alphabet is accepted just when its numbers are in range, its strokes aren't malformed, and no character is repeated or is the space. It keeps each letter's own picture, numbers and strokes.
+- A text's picture has its letters in order, with their baselines level. Each stands to the right of the one before, by that one's step and those of any spaces. The picture is just big enough for them, and each pixel has the darkest ink that any of them has there.
 - `writing.letters` has those letters' characters and corners.
-- A text that the alphabet can spell, at a possible pace, is refused only as `bad_size` or `too_long`. Every other text is refused.
+- A text is refused if it has no letters, has one that the alphabet lacks, or has an impossible pace. Otherwise it's refused only as `bad_size` or `too_long`.
 
-The proofs stop at the geometry. In them, "within reach", the moment of a touch and "near the picture" mean what the package's own floating-point code says, and a measured reach could be any size. The rules about several calls are in src/proved.stet, and those about the earlier stroke are at the end of src/timeline.stet.
+The proofs leave out four things, which are only tested:
+
+- **That crossings don't sprout.** The rules above would hold whatever size a measured reach came out as, and whichever stroke took the ink that's out of reach.
+- **The geometry.** The proofs take the package's own arithmetic on trust for what's within reach, when the tip touches it, where the pencil is, and which points are too far outside.
+- **A text's strokes.** The rules hold for whatever strokes its lesson has. It isn't proved that those are your letters' strokes, in the right order and with the right joins.
+- **The limits.** It isn't proved that a lesson that's refused as `too_long` or `bad_size` really is too long or too large.
+
+The rules about several calls are in src/proved.stet, and those about the earlier stroke are in src/timeline.stet.
 
 ## What's only tested
 
