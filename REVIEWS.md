@@ -29,3 +29,33 @@ All of it went through a separate program that added the package by `stet add`.
 - 28 letters and signs, in three sizes and three weights, against the pen that drew them. With a round pen of even width, none sprouted by more than 2 pixels. With a pointed pen or a broad nib, some did by up to 12. The worst were at joins that are nearly tangent, or where square ends meet, which the README's table comes close to covering.
 - Times, with one argument changed: 2 to 100,000 points, tiny and huge reaches, 10,000 dots, 10,000 letters and 5,000 different ones. The slowest took 7 s, for 100,000 points with a reach of 900. I didn't try a picture of 2^32 pixels.
 - Empty texts, odd characters, both of the README's examples, and the demo.
+
+## 2027-01-09, of 0158a69
+
+This looked where the review above didn't, in the same code. Two more bugs, both against rule 4, and neither is in README.md's table of limits. Pace, reaches and pixels are as above.
+
+### Bug 3: part of a bold i's dot appears with its stem, across bare paper
+- **Input:** a 44 × 100 i, with ink where `10 < x < 34`, and either `y < 20` or `y > 26`. The strokes are (22, 26) to (22, 100), and then a dot at (22, 10). So the stem's line starts at its flat top, as in the README's own i.
+- **Right answer:** nothing above row 26 shows until the dot is made, at 1540 ms. The dot is a later stroke, and 6 rows of paper part it from the stem.
+- **What it did:** 100 of the dot's 480 pixels appear at 400 ms, on stroke 0, as a strip that floats over the stem. It's as wide as the dot and up to 6 rows deep, and includes (22, 14) and (10, 19). Rule 3 could be read as excusing those within 12 pixels of the line's end, but 18 are farther. And the table, which is meant to give every limit, has this only between two letters of a text.
+- **Also seen:** the i of DejaVu Sans Bold does it at each size that I tried, from 48 to 400 pixels to the em. At 200, it's 88 of the dot's 1,015 pixels. A round dot does it too. In "ill", with a dot that waits, the strip floats there for 4 seconds. Giving the stem its true reach of 12 doesn't avoid it, but starting its line at (22, 32) does.
+
+### Bug 4: where three strokes meet, the first swells into the other two
+- **Input:** a 100 × 100 asterisk, with ink within 8 pixels of any of its lines. They are (50, 10) to (50, 90), then (19, 24) to (81, 76), and then (81, 24) to (19, 76). They're centered and equally wide, and cross at 50 degrees or more.
+- **Right answer:** only columns 42 to 57, give or take two, show before the second stroke is begun at 1600 ms. That's what happens if the third stroke and its ink are left out.
+- **What it did:** columns 37 to 62 show, as a block with four points in the middle of the stem. 240 pixels that are more than 2 pixels from the stem appear with it. Pixel (62, 70) is on stroke 0, at 980 ms.
+- **Also seen:** it grows with the picture, to 17 pixels on each side at four times the size. A Ж and a 木, from a round pen that's 16 pixels wide, sprouted by 3 and 5 pixels. At this size, the asterisk is over 2 pixels out with its arms at 40, 45 and 50 degrees to the stem, and clean at 55 and 60. A reach of 8 for the stem avoids it.
+
+### Known gaps, for the owner to decide
+- **Ink with pinholes, as chalk or a crayon leaves it, isn't clean.** With 2% of its pixels blank, a t sprouted by 5 pixels, and an a had a notch of 7. The README takes ink to be about equally dark, but its table doesn't list this. One pinhole, anywhere in a plus sign, did no harm.
+- **A flat end takes ink from the next letter,** as the table says. In a bold "Ll", with strokes 24 pixels wide and a gap of 6, 82 of the l's pixels appear with the L's foot. Ordinary spacing is enough for this.
+- **Letters that are drawn exactly 2 pixels apart may not join,** as NOTES.md says. With a line from (0.85, 0.5) to (14.85, 0.5) and a step of 16, the pencil lifts between two of them. It did so for 24 of the 100 such lines, by hundredths.
+- **A shaky line makes a lesson much slower.** A plus sign's stem that shakes by a pixel, at 10 points to the pixel, stretches the lesson from 3.2 to 12.8 seconds. It also sprouts by 4 pixels.
+
+### What else I tried, and found nothing in
+All of it went through a separate program that added the package by `stet add`.
+- The largest pictures, with little ink. A letter of 65,536 × 65,536 was right to its last pixel, and took 21 s and 16 GB. A text that's 2^32 pixels wide was right too, and one that's a pixel wider was refused.
+- 180,000 random seeks and advances in 3,000 lessons. A canvas kept by `painted()` and `erased()` always matched the picture, and the pencil and the lesson's length matched my own model.
+- 26 letters and signs from two real fonts, one bold and one with serifs, judged by eye. Only the bold i was plainly wrong.
+- 24 letters and signs from a round pen, in pictures up to 1,000 pixels square, with strokes up to 160 wide. All but the Ж and the 木 were clean to within 2 pixels. So were 600 random crossings of two bars that were 20 to 80 wide.
+- Blurred edges, ink that varies from 60% to 100%, and lines that are rounded to whole pixels or run past a free end.
