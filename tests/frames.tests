@@ -1,0 +1,32 @@
+// Makes letters from formulas, and reads back their frames as a child would see them.
+
+import letters { Player, Point, Shape, Stroke, Timeline }
+
+// A pixel is solid ink if its middle is in the shape.
+pub fn filled(width: Int, height: Int, has_ink: fn(F64, F64) -> Bool) -> Shape {
+  Shape(width, height, List.filled_by(width * height, i => {
+    if has_ink(F64(i % width) + 0.5, F64(i / width) + 0.5) { u8(255) } else { 0 }
+  }))
+}
+
+pub fn line(points: [(F64, F64)], reach: F64? = none) -> Stroke {
+  Stroke { points: points.map(((x, y)) => Point { x, y }), reach }
+}
+
+// An ink pixel's middle, and whether a frame shows it.
+pub data Pixel { x: F64, y: F64, is_shown: Bool }
+
+pub fn frame(timeline: Timeline, ms: Int) -> List<Pixel> {
+  var player = Player(timeline)
+  player.seek(ms * 1ms)
+  timeline.dabs.map(dab => Pixel {
+    x: F64(dab.index % timeline.shape.width) + 0.5,
+    y: F64(dab.index / timeline.shape.width) + 0.5,
+    is_shown: player.picture[dab.index] != 0,
+  })
+}
+
+// Returns a pixel's stroke and its moment in milliseconds.
+pub fn due(timeline: Timeline, x: Int, y: Int) -> (Int, Int)? {
+  timeline.timing_at(x, y).map(timing => (timing.stroke, timing.moment.ms()))
+}
