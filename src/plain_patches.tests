@@ -12,7 +12,7 @@ import ./timeline { Timeline }
 import ./writing { Writing }
 
 // Numbers each ink pixel by the first pixel of its patch. Paper is none.
-fn patches_of(shape: Shape) -> List<Int?> {
+pub fn patches_of(shape: Shape) -> List<Int?> {
   var patches: List<Int?> = List.filled(shape.ink.size, none)
   for first in 0..shape.ink.size {
     var waiting: List<Int> = [first]
