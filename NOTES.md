@@ -4,7 +4,7 @@
 - Should lagging ink be allowed to appear after the pencil lifts? The ticket for the lag has each pixel appear that much later, but near a stroke's end, that breaks rule 7. Rule 7 is kept, so that ink appears all at once, in its stroke's last millisecond. With a lag of 100 ms, a lone m from the ticket's case 6 shows pixel (19, 0) at 590, and not at 683. Letting it trail into the lift would need a change to rule 7, and a rule for a lag that's longer than the lift.
 
 ## Rules that must always hold
-Rules 1 to 7 and 9 to 11 hold for a word's lesson as they do for a letter's.
+Rules 1 to 7 and 9 to 13 hold for a word's lesson as they do for a letter's.
 
 1. The last frame is exactly the letter that I gave. For a text, it's exactly my letters, left to right by their steps, with their baselines level and the darker ink where they overlap.
 2. Ink never disappears while the lesson plays forward.
@@ -17,6 +17,8 @@ Rules 1 to 7 and 9 to 11 hold for a word's lesson as they do for a letter's.
 9. With no lag, every lesson is exactly as it was before a pace had one.
 10. A lag never makes a pixel appear sooner, or later by more than the lag.
 11. At every moment, the pencil is just where it would be with no lag.
+12. A stroke with no given reach never shows ink from a separate patch that its line stays more than a pixel away from. Such ink isn't within its reach. Stray ink is the one exception, and still appears as its letter's last stroke ends.
+13. A reach that I give is taken as given, even across bare paper. So patches and measuring change nothing in a lesson whose reaches are all given.
 
 ## Other rules
 - Lessons come only from teachers. So nothing limits the length of a line but the lesson's 49 days, and that's checked after measuring. 10,000 points that zigzag across a picture 1000 pixels wide take about 800 MB.
@@ -24,6 +26,7 @@ Rules 1 to 7 and 9 to 11 hold for a word's lesson as they do for a letter's.
 - A letter's ink is taken to be about equally dark, apart from soft edges.
 - A letter's shape is a picture, with a byte of ink for each pixel. Filling a font's outlines is the caller's job.
 - A stroke's reach is the distance from its line to its nearer edge, unless the caller gives one. It's measured on its own letter's shape, without looking at the other strokes' lines.
+- Two ink pixels are in one patch if they're at most 2 apart, both across and down. Any ink counts, however faint. A line comes within a pixel of a patch if it's at most 1 from the middle of one of its pixels.
 - Ink that no stroke leads to is stray. It's kept, and appears as its letter's last stroke ends. A forgotten stroke that touches another appears with that one, and isn't reported.
 - A lesson begins and ends with a lift, so its first frame is blank and its last is held for a moment.
 - While it's lifted between strokes, the pencil glides straight from the end of one to the start of the next.
@@ -49,6 +52,8 @@ Rules 1 to 7 and 9 to 11 hold for a word's lesson as they do for a letter's.
 - A text is refused if it has no letters, has a character that the alphabet lacks (the first is named), or is past the limits on a shape or a lesson. That's decided before its picture is made.
 - A word's letters are written in turn, and then its waiting strokes, in the same order, before the next word.
 - In a joined-up alphabet, the pencil stays down if a letter's last stroke that doesn't wait ends at most 2 pixels from where the word's next letter starts. It goes straight across at its usual speed, with the reach that the first part ended with.
+- A text's patches are those of its whole picture, so letters that are under 2 pixels apart share one. But a stroke never takes ink of its own letter that it's kept from when that letter is alone, or a neighbor could break rule 8.
+- Joined strokes have one line, so each measured part may take ink from any patch that the whole comes near. A link's reach counts as given only if the first part's was.
 - A gap is measured in floating point, like a reach. So one that's exactly 2 in decimals, such as from 14.01 to 16.01, may round either way, but does so everywhere in a text.
 - Joined strokes count as one, so a pace's `dot` is the least time for the whole of it, and not for each part. A part starts and ends as the pencil passes, rounded up to a whole millisecond, and the last part ends as the pencil lifts.
 - A pixel that no stroke reaches follows the letter that's darkest there, or the first in the text of those that tie. It appears at the same point of the same stroke as when that letter is alone with no lag, and the lag is added to that. If it's stray there, it counts as stray, and appears as that letter's last stroke ends, even if that one waits.

@@ -1,7 +1,9 @@
 // The order that a text's strokes are written in, and where the pencil stays down between letters.
 
+import ./fence
 import ./layout { Placed }
 import ./reach { Piece }
+import ./shape { Shape }
 import ./stroke { Point }
 
 // The longest way across from one letter to the next, in pixels.
@@ -27,6 +29,9 @@ pub fn Order.new(letters: [Placed], is_joined_up: Bool) -> Order {
 
   order
 }
+
+// Keeps the measured strokes out of other letters' patches too. `picture` is the whole text's.
+pub fn Order.put_up_fences(edit self, picture: Shape) { fence.put_up(edit @strokes, picture) }
 
 fn Order.add_word(edit self, letters: [Placed], first: Int, end: Int, is_joined_up: Bool) {
   for i in first..end {
@@ -72,5 +77,5 @@ fn link(before: Placed, after: Placed) -> Piece? {
   (right, down) = (Int(after.corner.x) - before.corner.x, Int(after.corner.y) - before.corner.y)
   to = Point { x: start.x + F64(right), y: start.y + F64(down) }
   if last.to.distance_to(to) > longest_link { return none }
-  Piece { from: last.to, to, reach: last.reach, origin: before.corner }
+  Piece { from: last.to, to, reach: last.reach, origin: before.corner, fence: last.fence }
 }

@@ -12,6 +12,8 @@ const longest_step = 2
 // The columns first..end of the row y.
 pub data Run { y: Int, first: Int, end: Int }
 
+pub fn Run.has(self, column: Int) -> Bool { @first <= column < @end }
+
 // `runs` is all the ink, in the picture's order.
 pub type Patches {
   width: Side,

@@ -4,12 +4,20 @@
 // measured, since a look to the side runs on down the other stroke. So there it's taken from the
 // steady stretches before and after.
 
+import ./fence { Fence }
 import ./shape { Corner, Shape }
 import ./stroke { Point, Stroke }
 
 // A straight part of a stroke, with one reach. Its ends are measured from `origin`, its letter's
 // corner. Adding that to them would round them, and change which pixels are just within reach.
-pub data Piece { from: Point, to: Point, reach: F64, origin: Corner = Corner {} }
+pub data Piece {
+  from: Point,
+  to: Point,
+  reach: F64,
+  origin: Corner = Corner {},
+  // The ink that a measured reach leaves out. A reach that was given has no fence.
+  fence: Frozen<Fence>? = none,
+}
 
 // The longest piece of a measured line, in pixels.
 const spacing = 2.0
@@ -32,17 +40,20 @@ pub fn pieces(strokes: [Stroke], shape: Shape) -> List<List<Piece>> {
   for ink in shape.ink { darkest = max(darkest, ink) }
   gauge = Gauge { shape, threshold: darkest - darkest / 2 }
 
-  strokes.map(stroke => match stroke.reach {
+  var lines = strokes.map(stroke => match stroke.reach {
     some(reach) => cut(stroke.points, F64.infinity(), reach)
     none => measured(stroke.points, gauge)
   })
+
+  fence.put_up(edit lines, shape)
+  lines
 }
 
 // Cuts a line at its points, and wherever else a piece would be too long. A dot is one piece with
 // no length, and no other line has such a piece.
 fn cut(points: [Point], longest: F64, reach: F64) -> List<Piece> {
   claim runs_through(result, points)
-  claim every piece in result { identical(piece.reach, reach) }
+  claim every piece in result { identical(piece.reach, reach) and piece.fence is none }
 
   var parts = List<Piece>(), from = points[0]
   for next in points {
@@ -82,9 +93,12 @@ fn measured(points: [Point], gauge: Gauge) -> List<Piece> {
   claim runs_through(result, points)
 
   var parts = cut(points, spacing, least_reach)
-  strides = strides_of(parts)
+  (strides, empty) = (strides_of(parts), Frozen.of(Fence()))
   for i, reach in gauge.reaches(strides) {
-    for at in strides[i].first..strides[i].end { parts[at].reach = max(reach, least_reach) }
+    for at in strides[i].first..strides[i].end {
+      parts[at].reach = max(reach, least_reach)
+      parts[at].fence = empty
+    }
   }
 
   parts
@@ -270,11 +284,12 @@ fn Gauge.ink_at(self, x: F64, y: F64) -> u8 {
   @shape.ink[y.to_int_clamped(0, height) * width + x.to_int_clamped(0, width)]
 }
 
-// The pieces are the stroke's line, and have its reach if it gave one.
+// The pieces are the stroke's line, and have its reach, with no fence, if it gave one.
 pub spec fn follows(parts: [Piece], stroke: Stroke) -> Bool {
   runs_through(parts, stroke.points)
-    and (stroke.reach is none
-      or every piece in parts { identical(some(piece.reach), stroke.reach) })
+    and (stroke.reach is none or every piece in parts {
+      identical(some(piece.reach), stroke.reach) and piece.fence is none
+    })
 }
 
 // The pieces make one unbroken line, which starts at the first point and visits all the others.

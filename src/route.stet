@@ -1,5 +1,6 @@
 // The pencil's timetable: where it is at each moment, and whether it's on the paper.
 
+import ./fence { Fence }
 import ./problem { Problem }
 import ./reach { Piece }
 import ./shape { Corner }
@@ -28,6 +29,7 @@ pub data Segment {
   to: Point,
   reach: F64,
   origin: Corner = Corner {},
+  fence: Frozen<Fence>? = none,
   start: F64,
   end: F64,
 }
@@ -85,10 +87,10 @@ fn time_segments(pieces: [Piece], down: Tick, pixels_per_second: F64) -> List<Se
 
   var segments = List<Segment>(), start = F64(down), length = 0.0
   for piece in pieces {
-    Piece { from, to, reach, origin } = piece
+    Piece { from, to, reach, origin, fence } = piece
     length += from.distance_to(to)
     end = F64(down) + length * 1000.0 / pixels_per_second
-    segments.push(Segment { from, to, reach, origin, start, end })
+    segments.push(Segment { from, to, reach, origin, fence, start, end })
     start = end
   }
 
@@ -171,5 +173,6 @@ pub spec fn pieces_of(segments: [Segment]) -> [Piece] {
     to: each.to,
     reach: each.reach,
     origin: each.origin,
+    fence: each.fence,
   })
 }

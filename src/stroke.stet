@@ -17,6 +17,27 @@ pub fn Point.toward(self, other: Point, fraction: F64) -> Point {
   Point { x: @x + (other.x - @x) * fraction, y: @y + (other.y - @y) * fraction }
 }
 
+// Returns how far along a line a round tip is when it first covers this point, from 0 to 1.
+//
+// The decision has no division or root in it, so on a grid of halves or quarters, a pixel that's
+// exactly at the limit of reach is never lost to rounding.
+pub fn Point.first_touch(self, from: Point, to: Point, reach: F64) -> F64? {
+  (x, y) = (@x - from.x, @y - from.y)
+  if x * x + y * y <= reach * reach { return 0.0 }
+
+  // `along` and `across` are the point's offsets, each multiplied by the line's length.
+  (dx, dy) = (to.x - from.x, to.y - from.y)
+  (along, across) = (x * dx + y * dy, x * dy - y * dx)
+  length_squared = dx * dx + dy * dy
+  lead_squared = reach * reach * length_squared - across * across
+  if along <= 0.0 or lead_squared < 0.0 { return none }
+  if along > length_squared and (x - dx) * (x - dx) + (y - dy) * (y - dy) > reach * reach {
+    return none
+  }
+
+  (along - lead_squared.sqrt()) / length_squared
+}
+
 // What the pencil draws between two lifts: straight lines through the points, or a dot if there's
 // only one. `reach` is how far its ink extends from that line, in pixels. If it's left out, it's
 // measured from the shape, and follows the stroke as it swells and thins.

@@ -4,6 +4,7 @@
 // pass of a loop, keeps all that it reached. A bit for each pixel that's still untimed lets a
 // segment skip paper and older ink 64 pixels at a time.
 
+import ./patches { Run }
 import ./pixel_set { PixelSet }
 import ./route { Leg, Route, Segment, Tick }
 import ./shape { Shape }
@@ -75,17 +76,20 @@ inline fn sweep_row(
   })
 
   (first, end) = columns_near(shape, segment, y)
-  row = y * shape.width
+  (row, fenced) = (y * shape.width, fenced_in_row(segment, y, first, end))
   var index = untimed.first_in(row + first, row + end)
   while index < row + end {
     invariant index == row + end or row + first <= index < row + end and untimed.holds(index)
-    invariant is_swept(
-      old untimed,
-      old moments,
-      untimed,
-      moments,
-      i => if row + first <= i < index { moment_of_touch(leg, segment, i - row, y) } else { none },
-    )
+    invariant is_swept(old untimed, old moments, untimed, moments, i => if row <= i < index {
+      touch_in_row(shape, leg, segment, i - row, y)
+    } else {
+      none
+    })
+
+    if fenced.first_where(run => run.has(index - row - segment.origin.x)) is some(run) {
+      index = untimed.first_in(row + min(run.end + segment.origin.x, end), row + end)
+      continue
+    }
 
     if moment_of_touch(leg, segment, index - row, y) is some(moment) {
       moments[index] = moment
@@ -96,11 +100,17 @@ inline fn sweep_row(
   }
 }
 
+// Returns the runs in some of a row's columns that a segment can't take, measured from its origin.
+inline fn fenced_in_row(segment: Segment, y: Size, first: Size, end: Size) -> [Run] {
+  fence = segment.fence else return []
+  fence.runs_in(y - segment.origin.y, first - segment.origin.x, end - segment.origin.x)
+}
+
 inline fn moment_of_touch(leg: Leg, segment: Segment, x: Int, y: Int) -> Tick? {
   claim if result is some(moment) { leg.down <= moment <= leg.up }
 
   middle = Point { x: middle_from(segment.origin.x, x), y: middle_from(segment.origin.y, y) }
-  fraction = try first_touch(segment, middle)
+  fraction = try middle.first_touch(segment.from, segment.to, segment.reach)
 
   // Rounding up keeps the ink from running ahead of the pencil. The clamp keeps a rounding error
   // from moving a pixel into a lift.
@@ -110,28 +120,6 @@ inline fn moment_of_touch(leg: Leg, segment: Segment, x: Int, y: Int) -> Tick? {
 
 // How far the middle of a row or a column is from an origin. This is exact.
 fn middle_from(origin: u32, pixel: Int) -> F64 { F64(pixel) - F64(origin) + 0.5 }
-
-// Returns how far along the segment the tip is when it first covers the point, from 0 to 1.
-//
-// The decision has no division or root in it, so on a grid of halves or quarters, a pixel that's
-// exactly at the limit of reach is never lost to rounding.
-fn first_touch(segment: Segment, point: Point) -> F64? {
-  Segment { from, to, reach, .. } = segment
-  (x, y) = (point.x - from.x, point.y - from.y)
-  if x * x + y * y <= reach * reach { return 0.0 }
-
-  // `along` and `across` are the point's offsets, each multiplied by the segment's length.
-  (dx, dy) = (to.x - from.x, to.y - from.y)
-  (along, across) = (x * dx + y * dy, x * dy - y * dx)
-  length_squared = dx * dx + dy * dy
-  lead_squared = reach * reach * length_squared - across * across
-  if along <= 0.0 or lead_squared < 0.0 { return none }
-  if along > length_squared and (x - dx) * (x - dx) + (y - dy) * (y - dy) > reach * reach {
-    return none
-  }
-
-  (along - lead_squared.sqrt()) / length_squared
-}
 
 // The ranges of rows, and of columns in a row, that a sweep looks at.
 fn rows_near(shape: Shape, segment: Segment) -> (Size, Size) {
@@ -170,8 +158,8 @@ fn pixels_between(low: F64, high: F64, origin: u32, size: Size) -> (Size, Size) 
   ((low + shift - slack).to_int_clamped(0, size), (high + shift + slack).to_int_clamped(0, size))
 }
 
-// When a segment's tip first covers a pixel, if it does. This is what "within reach" means in the
-// claims. That it agrees with plain geometry is left to the tests.
+// When a segment's tip first covers a pixel, if it does and that's not fenced off. This is what
+// "within reach" means in the claims. That it agrees with plain geometry is left to the tests.
 pub spec fn touch(shape: Shape, leg: Leg, segment: Segment, index: Int) -> Tick? {
   opaque
 
@@ -185,7 +173,8 @@ pub spec fn touch(shape: Shape, leg: Leg, segment: Segment, index: Int) -> Tick?
 
 spec fn touch_in_row(shape: Shape, leg: Leg, segment: Segment, x: Size, y: Size) -> Tick? {
   (first, end) = columns_near(shape, segment, y)
-  if first <= x < end { moment_of_touch(leg, segment, x, y) } else { none }
+  is_fenced = any run in fenced_in_row(segment, y, first, end) { run.has(x - segment.origin.x) }
+  if first <= x < end and not is_fenced { moment_of_touch(leg, segment, x, y) } else { none }
 }
 
 // The touch of the first segment to have one, among a leg's first `count`.

@@ -63,7 +63,7 @@ test "a sweep looks at every pixel that a segment touches" (seed: u64) {
     for y in 0..shape.height {
       (first, end) = columns_near(shape, segment, y)
       for x in 0..shape.width {
-        if first_touch(segment, middle_of(x, y)) is some(fraction) {
+        if middle_of(x, y).first_touch(from, to, reach) is some(fraction) {
           expect top <= y < bottom and first <= x < end
           expect -slack <= fraction <= 1.0 + slack
         }

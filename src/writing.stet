@@ -37,12 +37,14 @@ pub fn Writing.new(alphabet: Alphabet, text: Str, pace: Pace = Pace {}) -> Writi
   claim if succeeds { result.timeline.lags_by(pace.lag) }
 
   layout = Layout(alphabet, text.char_list())
-  order = Order(layout.letters, alphabet.is_joined_up)
+  var order = Order(layout.letters, alphabet.is_joined_up)
+  _ = Route(order.strokes, pace)  // Any refusal comes before the picture is made.
+  shape = layout.picture()
+  order.put_up_fences(shape)
   route = Route(order.strokes, pace)
   spans =
     order.parts.map(parts => parts.map(part => route.legs[part.stroke].span(part.first, part.end)))
   letters = List.filled_by(layout.letters.size, i => written(layout.letters[i], spans[i]))
-  shape = layout.picture()
   var (moments, led_to, stray_count) =
     text_moments(layout, shape, route, spans, Pace { ..pace, lag: 0s })
   trail.delay(route, pace.lag, edit moments, i => not led_to.has(i))
