@@ -37,3 +37,14 @@ test "every pixel of every small cross goes to the right stroke" {
     }
   }
 }
+
+// A bar with both arms under 3 pixels may be measured as a dot, which README.md gives as a limit.
+test "so does every pixel of a thin stem that sticks out of a stubby bar" {
+  set_time_limit(120s)
+  (stem, bar, up, down) = (each(1..=4), each(5..=12), each(2..=6), each(2..=6))
+  for left in 1..=6 {
+    for right in 3..=6 {
+      expect Cross { stem, bar, up, down, left, right }.mistakes() == 0
+    }
+  }
+}
