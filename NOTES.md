@@ -25,7 +25,9 @@ Rules 1 to 7 and 9 to 13 hold for a word's lesson as they do for a letter's.
 - Lines are taken as given. The package doesn't center or smooth them.
 - A letter's ink is taken to be about equally dark, apart from soft edges.
 - A letter's shape is a picture, with a byte of ink for each pixel. Filling a font's outlines is the caller's job.
-- A stroke's reach is the distance from its line to its nearer edge, unless the caller gives one. It's measured on its own letter's shape, without looking at the other strokes' lines.
+- A stroke's reach is the distance from its line to its nearer edge, unless the caller gives one. It's measured on its own letter's shape and lines, and never on a neighbor's.
+- Where a stroke runs through other strokes' ink, or ends inside it, it's as wide as it is where it comes clear of them, or the wider of the two if it comes clear on both sides. Another pass of the same stroke counts as another stroke. The others' ink is measured, even if their reach was given.
+- A stroke that never comes clear is measured from the ink alone. One that comes clear only at its tips, or that keeps one edge of its own, is never made narrower than the ink alone shows.
 - Two ink pixels are in one patch if they're at most 2 apart, both across and down. Any ink counts, however faint. A line comes within a pixel of a patch if it's at most 1 from the middle of one of its pixels.
 - Ink that no stroke leads to is stray. It's kept, and appears as its letter's last stroke ends. A forgotten stroke that touches another appears with that one, and isn't reported.
 - A lesson begins and ends with a lift, so its first frame is blank and its last is held for a moment.
@@ -37,7 +39,7 @@ Rules 1 to 7 and 9 to 13 hold for a word's lesson as they do for a letter's.
 - A measured reach ends where the ink is half as dark as the shape's darkest, and is at least 0.75 pixels.
 - A line may run past its ink by about a quarter of the stroke's width and 2 pixels, without changing its reach.
 - The pencil follows every point that it's given, so a shaky or stepped line takes longer to draw than a smooth one.
-- A line that's shorter than its ink's half-width is measured as a dot, whose reach is to the nearest edge in any direction.
+- A line that's shorter than its ink's half-width is measured as a dot, whose reach is to the nearest edge in any direction, unless it meets another stroke and comes clear of it.
 - Ink that's out of reach, and equally near two strokes through the ink, waits for the later one.
 - Playing or seeking past either end of the lesson stops at that end.
 - A letter needs at least one stroke, even if its shape is blank. A stroke that adds no ink is still drawn by the pencil.

@@ -2,8 +2,10 @@
 //
 // A reach that's too long is what makes a crossing sprout. And a crossing is just where it can't be
 // measured, since a look to the side runs on down the other stroke. So there it's taken from the
-// steady stretches before and after.
+// steady stretches before and after. That's all that the ink alone can show, and cover.stet then
+// corrects it wherever the letter's lines meet.
 
+import ./cover { Section }
 import ./fence { Fence }
 import ./shape { Corner, Shape }
 import ./stroke { Point, Stroke }
@@ -40,9 +42,17 @@ pub fn pieces(strokes: [Stroke], shape: Shape) -> List<List<Piece>> {
   for ink in shape.ink { darkest = max(darkest, ink) }
   gauge = Gauge { shape, threshold: darkest - darkest / 2 }
 
-  var lines = strokes.map(stroke => match stroke.reach {
-    some(reach) => cut(stroke.points, F64.infinity(), reach)
-    none => measured(stroke.points, gauge)
+  // A stroke whose reach is given is measured too, since its ink may cover the others.
+  is_any_measured = strokes.any(stroke => stroke.reach is none)
+  reaches = if is_any_measured {
+    cover.reaches(strokes.map(stroke => gauge.sections(stroke.points)), shape)
+  } else {
+    []
+  }
+
+  var lines = List.filled_by(strokes.size, i => match strokes[i].reach {
+    some(reach) => cut(strokes[i].points, F64.infinity(), reach)
+    none => measured(strokes[i].points, reaches[i])
   })
 
   fence.put_up(edit lines, shape)
@@ -87,14 +97,17 @@ data Reading {
   is_joined: Bool,
   // Whether the line is on bare paper here, without even ink that's too faint to measure.
   is_bare: Bool,
+  // A unit vector to one side, or zero if the line has no heading.
+  side: (F64, F64) = (0.0, 0.0),
 }
 
-fn measured(points: [Point], gauge: Gauge) -> List<Piece> {
+// There's a reach for each of the line's strides.
+fn measured(points: [Point], reaches: [F64]) -> List<Piece> {
   claim runs_through(result, points)
 
   var parts = cut(points, spacing, least_reach)
   (strides, empty) = (strides_of(parts), Frozen.of(Fence()))
-  for i, reach in gauge.reaches(strides) {
+  for i, reach in reaches {
     for at in strides[i].first..strides[i].end {
       parts[at].reach = max(reach, least_reach)
       parts[at].fence = empty
@@ -150,7 +163,7 @@ fn without_bulges(readings: [Reading]) -> List<F64> {
 // about 20 degrees. A join is never steady, and nor is a tip, where that stretch is cut short.
 // Returns the least room in the stretch.
 fn steady_room(readings: [Reading], at: Size) -> F64? {
-  Reading { along, room, depth: _, is_joined, is_bare: _ } = readings[at]
+  Reading { along, room, depth: _, is_joined, .. } = readings[at]
   if is_joined or readings[at].is_in_tip() { return none }
   window = room + 2.0 * spacing
   limit = 0.75 * room - 0.5  // The half is for an edge's jagged pixels.
@@ -204,14 +217,40 @@ fn Reading.tapers_from(self, inner: Reading) -> Bool {
 type Gauge { shape: read Shape, threshold: u8 }
 
 // A line that's shorter than the room beside it is a dot, made by a tap that slid a little.
-fn Gauge.reaches(self, strides: [Stride]) -> List<F64> {
+fn Gauge.sections(self, points: [Point]) -> List<Section> {
+  strides = strides_of(cut(points, spacing, least_reach))
   (readings, length) = (@readings(strides), strides.sum(stride => stride.length()))
-  is_dot = readings.all(reading => reading.room > length)
-  if is_dot {
-    strides.map(stride => @room_around(stride.middle()))
-  } else {
-    without_bulges(readings)
-  }
+  (is_dot, capped) = (readings.all(reading => reading.room > length), without_bulges(readings))
+  List.filled_by(strides.size, i => {
+    (reading, middle) = (readings[i], strides[i].middle())
+    full_reach = @full_reach(middle, reading, capped[i])
+    Section {
+      from: strides[i].from,
+      to: strides[i].to,
+      along: reading.along,
+      room: reading.room,
+      edges: [reading.edge(middle, 1.0), reading.edge(middle, -1.0)],
+      reach: if is_dot { @room_around(middle) } else { capped[i] },
+      radius: full_reach else capped[i],
+      full_reach,
+      is_at_tip: reading.depth + 1.0 < reading.room,
+    }
+  })
+}
+
+// The last ink that a look to one side passed before it stopped.
+fn Reading.edge(self, at: Point, sign: F64) -> Point {
+  distance = sign * max(@room - 0.25, 0.0)
+  Point { x: at.x + @side.0 * distance, y: at.y + @side.1 * distance }
+}
+
+// A cap makes a tapered stroke too narrow, but the widest disc that fits in the ink doesn't. If the
+// room at the side is much more than that, the look ran on down some other ink, and this is none.
+fn Gauge.full_reach(self, at: Point, reading: Reading, capped: F64) -> F64? {
+  if reading.is_bare { return none }
+  if reading.room - 0.5 <= capped { return capped }  // The halves are for an edge's jagged pixels.
+  disc = max(@room_around(at, capped, reading.room), capped)
+  if reading.room - 0.5 <= 1.1 * disc { max(disc - 0.5, capped) } else { none }
 }
 
 fn Gauge.readings(self, strides: [Stride]) -> List<Reading> {
@@ -238,7 +277,8 @@ fn Gauge.reading(self, along: F64, at: Point, behind: Point, ahead: Point) -> Re
   (dx, dy) = ((ahead.x - behind.x) / span, (ahead.y - behind.y) / span)
   room = @room(at, -dy, dx)
   is_joined = @runs_on(at, -dy, dx, room) or @runs_on(at, dy, -dx, room)
-  Reading { along, room, depth: @room(at, dx, dy, limit: room + spacing), is_joined, is_bare }
+  depth = @room(at, dx, dy, limit: room + spacing)
+  Reading { along, room, depth, is_joined, is_bare, side: (-dy, dx) }
 }
 
 // Whether the ink goes on past `room` for more than a line that's off the middle would explain. One
@@ -254,19 +294,27 @@ fn Gauge.runs_on(self, at: Point, dx: F64, dy: F64, room: F64) -> Bool {
 }
 
 // With a look every 15 degrees, one is within 1% of the shortest way to a straight edge.
-fn Gauge.room_around(self, at: Point) -> F64 {
-  var least = F64.infinity()
+fn Gauge.room_around(self, at: Point, start: F64 = 0.0, limit: F64 = F64.infinity()) -> F64 {
+  var least = limit
   for degrees in 0..180 by 15 {
     angle = F64(degrees).to_radians()
-    least = min(least, @room(at, angle.cos(), angle.sin()))
+    least = min(least, @room(at, angle.cos(), angle.sin(), least, start))
   }
 
   least
 }
 
 // Looks both ways along a unit vector, half a pixel at a time, until it finds paper or the limit.
-fn Gauge.room(self, at: Point, dx: F64, dy: F64, limit: F64 = F64.infinity()) -> F64 {
-  var distance = 0.0
+// It skips `start`, which is a room that's been found there already.
+fn Gauge.room(
+  self,
+  at: Point,
+  dx: F64,
+  dy: F64,
+  limit: F64 = F64.infinity(),
+  start: F64 = 0.0,
+) -> F64 {
+  var distance = (2.0 * start).floor() / 2.0
   while distance < limit
       and @is_ink(at.x + dx * distance, at.y + dy * distance)
       and @is_ink(at.x - dx * distance, at.y - dy * distance) {

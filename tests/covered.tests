@@ -119,3 +119,30 @@ test "a tapered stroke keeps its own width, where a stem crosses it or ends in i
     Mark { stroke: bar, radius: between(edit rng, 3.0, 14.0), is_tapered: true },
   ])
 }
+
+// The stroke is 4 pixels wide on one side of a stem, and 12 on the other.
+test "a stroke that comes clear on both sides takes the wider, whatever reach the other was given" {
+  shape = filled(100, 100, (x, y) => {
+    40.0 < x < 60.0 or (y - 50.0).abs() < if x < 50.0 { 2.0 } else { 6.0 }
+  })
+
+  (start, end) = each((0.0, 100.0), (100.0, 0.0))
+  stem = line([(50.0, 0.0), (50.0, 100.0)], each(none, 10.0, 1e300))
+  timeline = Timeline(shape, [line([(start, 50.0), (end, 50.0)]), stem])
+  for y in 0..100 {
+    expect due(timeline, 50, y)?.0 == if 44 <= y < 56 { 0 } else { 1 }
+  }
+}
+
+test "a hairline stays one inside a stem whose reach was given, or that's its own later pass" {
+  points = [(54.0, 46.0), (10.0, 90.0), (50.0, 110.0), (50.0, 0.0)]
+  (hairline, link) = (line(points[0..2]), line(points[1..3]))
+  shape = filled(80, 110, (x, y) => {
+    42.0 < x < 58.0 or from_line(hairline, x, y) <= 1.0 or from_line(link, x, y) <= 1.0
+  })
+
+  strokes: List<Stroke> = each([hairline, link, line(points[2..], 8.0)], [line(points)])
+  for pixel in frame(Timeline(shape, strokes), 1000) {
+    expect not pixel.is_shown or from_line(hairline, pixel.x, pixel.y) <= 3.0
+  }
+}
