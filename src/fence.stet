@@ -46,7 +46,8 @@ fn fence_in(edit stroke: [Piece], patches: Patches) {
   var part = 0
   for i in 0..stroke.size {
     if i > 0 and stroke[i].origin != stroke[i - 1].origin { part += 1 }
-    if stroke[i].fence is not none { stroke[i].fence = fences[part] }
+    if stroke[i].fence is none { continue }
+    stroke[i].fence = fences[part] else panic("a part's reach is all measured, or all given")
   }
 }
 
