@@ -15,12 +15,13 @@ pub data Section {
   // The distance to the nearer edge at the side, and the last ink within that on each side.
   room: F64,
   edges: [Point; 2],
-  // The reach if the stroke meets no other, and so how far its own ink is known to go.
+  // The reach if the stroke meets no other.
   reach: F64,
-  radius: F64,
-  // The reach if those edges are the stroke's own, or none if they can't be.
+  // The reach if it's clear of the others here, or none if the ink shows that it isn't.
   full_reach: F64?,
-  // Whether the ink ends as soon ahead or behind as it does at the side.
+  // How far from its line it's taken to cover the others.
+  radius: F64,
+  // Whether the ink ends sooner ahead or behind than it does at the side.
   is_at_tip: Bool,
 }
 

@@ -231,8 +231,10 @@ fn Gauge.sections(self, points: [Point]) -> List<Section> {
       room: reading.room,
       edges: [reading.edge(middle, 1.0), reading.edge(middle, -1.0)],
       reach: if is_dot { @room_around(middle) } else { capped[i] },
-      radius: full_reach else capped[i],
+      // A reach errs on the narrow side, and a look along the rest would seem to be clear.
+      radius: min(reading.room, (full_reach else capped[i]) + 0.5),
       full_reach,
+      // The 1 keeps a short, thin arm from being one.
       is_at_tip: reading.depth + 1.0 < reading.room,
     }
   })
@@ -305,7 +307,7 @@ fn Gauge.room_around(self, at: Point, start: F64 = 0.0, limit: F64 = F64.infinit
 }
 
 // Looks both ways along a unit vector, half a pixel at a time, until it finds paper or the limit.
-// It skips `start`, which is a room that's been found there already.
+// It takes the ink to go at least as far as `start`.
 fn Gauge.room(
   self,
   at: Point,

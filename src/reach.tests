@@ -71,6 +71,12 @@ test "a crossing is clean at any angle, whichever stroke is thicker" {
   expect sprout <= 1.0 and notch <= 1.0
 }
 
+test "a hairline stays one through a long, shallow crossing" {
+  heading = each(0, 17, 45)
+  (first, second) = (through(heading, 1.0, 1.0), through(heading + each(11, 15, -11), 5.0, 5.0))
+  expect_clean(first, second, [first.stroke(), second.stroke()], grid_error)
+}
+
 test "the reach follows a stroke that swells, however faint its ink" {
   first = through(0, 1.0, 9.0)
   x = each(25.0, 70.0)
@@ -290,7 +296,7 @@ test "a bold t doesn't sprout if its crossbar's line runs 2 pixels past the ink"
 }
 
 // The seeds are fixed, because a long search does find flaws that aren't mended. In about one case
-// in 5,000, a jagged reading in a tip is taken for the stroke's waist. NOTES.md has more.
+// in 10,000, a stroke's tips are misjudged. README.md lists that as a limit.
 test "a short stroke's crossing is clean, wherever in or past its tips its line ends" {
   set_time_limit(120s)
   var rng = random.new(u64(each(0..400)))
