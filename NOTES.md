@@ -1,7 +1,7 @@
 # Notes
 
 ## Open questions
-- Should lagging ink be allowed to appear after the pencil lifts? The ticket for the lag has each pixel appear that much later, but near a stroke's end, that breaks rule 7. Rule 7 is kept, so that ink appears all at once, in its stroke's last millisecond. With a lag of 100 ms, a lone m from the ticket's case 6 shows pixel (19, 0) at 590, and not at 683. Letting it trail into the lift would need a change to rule 7, and a rule for a lag that's longer than the lift.
+None.
 
 ## Rules that must always hold
 Rules 1 to 7 and 9 to 13 hold for a word's lesson as they do for a letter's.
@@ -21,7 +21,7 @@ Rules 1 to 7 and 9 to 13 hold for a word's lesson as they do for a letter's.
 13. A reach that I give is taken as given, even across bare paper. So patches and measuring change nothing in a lesson whose reaches are all given.
 
 ## Other rules
-- Lessons come only from teachers. So nothing limits the length of a line but the lesson's 49 days, and that's checked after measuring. 10,000 points that zigzag across a picture 1000 pixels wide take about 800 MB.
+- Lessons come only from teachers. So nothing limits the length of a line but the lesson's 49 days, and that's checked after measuring. 10,000 points that zigzag across a picture 1000 pixels wide take about 1 GB.
 - Lines are taken as given. The package doesn't center or smooth them.
 - A letter's ink is taken to be about equally dark, apart from soft edges.
 - A letter's shape is a picture, with a byte of ink for each pixel. Filling a font's outlines is the caller's job.
@@ -33,7 +33,7 @@ Rules 1 to 7 and 9 to 13 hold for a word's lesson as they do for a letter's.
 - A lesson begins and ends with a lift, so its first frame is blank and its last is held for a moment.
 - While it's lifted between strokes, the pencil glides straight from the end of one to the start of the next.
 - Moments are rounded up to whole milliseconds, and a pace's `lift`, `dot` and `lag` are rounded down. A lift has to be at least 1 ms.
-- A lag delays ink that's within reach, and ink that's joined to it, but never past the end of its stroke. It doesn't delay stray ink, or change a pixel's stroke, the lesson's length, or a letter's start and end.
+- A lag delays ink that's within reach, and ink that's joined to it, but never past the end of its stroke, so whatever is still to come appears then. It doesn't delay stray ink, or change a pixel's stroke, the lesson's length, or a letter's start and end.
 - A lag is 0 unless it's given. A negative one is an impossible pace, even if it's under a millisecond. No lag is too long.
 - A pixel is within reach if its middle is, including exactly at the limit. It appears all at once, at its full amount of ink.
 - A measured reach ends where the ink is half as dark as the shape's darkest, and is at least 0.75 pixels.

@@ -31,7 +31,7 @@ fn main() {
 | Call | What it does |
 |-|-|
 | `Shape(width, height, ink)` | Makes a filled letter from its pixels, row by row from the top left. |
-| `Stroke { points, reach }` | A center line, or a dot if it has one point. Leave out `reach`, and it's measured from the ink. |
+| `Stroke { points, reach }` | A center line, or a dot if it has one point. Leave out `reach`, and it's measured from the ink. A reach that you give is taken as given, even across bare paper. |
 | `Pace { pixels_per_second, lift, dot, lag }` | The pencil's speed (100), its pause in the air (400ms), its least time on the paper (150ms), and how long the ink trails it (0s). |
 | `Timeline(shape, strokes, pace)` | Times every ink pixel. `pace` is optional. Like `Shape`, it fails with a `Problem` that says what's wrong. |
 | `timeline.timing_at(x, y)` | A pixel's stroke and moment, including any lag, or none for paper. |
@@ -115,7 +115,7 @@ It prints these frames, one under another. The i's dot and the t's crossbar wait
 | Call | What it does |
 |-|-|
 | `Letter { character, shape, strokes, baseline, step, waiting }` | `baseline` is how many of its rows are above the writing line. `step` is how far right the next picture starts (its width), and `waiting` is how many of its last strokes wait for the end of the word (0). |
-| `Alphabet(letters, space_step, is_joined_up)` | Checks the letters and measures their reaches, each on its own shape. It isn't joined-up unless you say so. It fails with an `AlphabetProblem`, which names any letter at fault. |
+| `Alphabet(letters, space_step, is_joined_up)` | Checks the letters and measures their reaches, each on its own shape and lines. It isn't joined-up unless you say so. It fails with an `AlphabetProblem`, which names any letter at fault. |
 | `Writing(alphabet, text, pace)` | Makes a text's lesson. `pace` is optional. It fails with a `TextProblem` if the text has no letters or one that the alphabet lacks, and with a `Problem` if the pace is impossible or the lesson is too large or too long. |
 | `writing.timeline` | An ordinary timeline, for a `Player`. |
 | `writing.letters` | For each letter but a space: its `character`, its picture's top left corner (`x`, `y`), the `start` of its first stroke, and the `end` of its last stroke that doesn't wait. |
@@ -128,39 +128,45 @@ A pixel within reach of any strokes belongs to the earliest, whichever letter th
 
 ## How it works
 
-1. Each stroke's reach is measured about every two pixels, however close its points are, as the distance to its nearer edge. At a crossing it's taken from the stretches before and after, or on a short stroke, from the narrowest place between its tips.
-2. A round tip of that size runs along the strokes in order. A pixel's moment is when the tip first touches it.
-3. Ink that's out of reach, such as a serif or a soft edge, takes its moment from the ink that it's joined to.
-4. Any lag is added to those moments, as far as the end of each one's stroke.
-5. The pixels are sorted by moment, so a frame costs one binary search and the pixels that change.
+1. Each stroke's reach is measured about every two pixels, however close its points are, as the distance to its nearer edge. A bulge, such as a serif, is left out.
+2. **Where a stroke runs through other strokes' ink, or ends inside it, it's taken to be as wide as it is where it comes clear of them.** If it comes clear on both sides, it takes the wider. The same goes for a stroke that crosses itself.
+3. **Ink is in separate patches where 2 or more pixels of bare paper part it.** A stroke with no given reach takes nothing from a patch, in its own letter or another, unless its line comes within a pixel of that patch. Such ink isn't within its reach. A patch that no stroke leads to is stray.
+4. A round tip as wide as the reach runs along the strokes in order. A pixel's moment is when the tip first touches it.
+5. Ink that's out of reach, such as a serif or a soft edge, takes its moment from the ink that it's joined to.
+6. Any lag is added to those moments, as far as the end of each one's stroke.
+7. The pixels are sorted by moment, so a frame costs one binary search and the pixels that change.
 
 bench/main.stet times a looped letter whose side is its argument. On one core:
 
 | Picture | Ink pixels | Making the timeline | Playing all 305 frames |
 |-|-|-|-|
-| 256 × 256 | 20,000 | 1 ms | 0.03 ms |
-| 1024 × 1024 | 309,000 | 14 ms | 1 ms |
+| 256 × 256 | 20,000 | 1.4 ms | 0.03 ms |
+| 1024 × 1024 | 309,000 | 16 ms | 1 ms |
 | 16384 × 16384 | 78 million | 4 to 6 s, and 2.6 GB | 55 ms |
 
-Time also grows in proportion to the number of points, and measuring takes about 80 bytes for each pixel of a line's length. Nothing limits that length, so take lessons only from teachers.
+Time also grows in proportion to the number of points, and measuring takes about 100 bytes for each pixel of a line's length. It's slowest where a very wide stroke goes over the same ink many times. Nothing limits that length, so take lessons only from teachers.
 
-bench/text.stet times a text of letters that are 100 pixels square. 1,000 of them take 0.2 s and 110 MB, and 100,000 take 26 s and 11 GB. Each letter costs its own picture and the area that its strokes reach, even where it overlaps others. So a text costs more for its size if its steps are tiny, or a given reach spans many letters.
+bench/text.stet times a text of letters that are 100 pixels square. 1,000 of them take 0.1 s and 130 MB, and 100,000 take 12 to 26 s and 11 GB. Each letter costs its own picture and the area that its strokes reach, even where it overlaps others. So a text costs more for its size if its steps are tiny, or a given reach spans many letters.
 
 ## Where a crossing can sprout
 
-Lines are taken as given, each stroke is measured without looking at the others, and a letter's ink is taken to be about equally dark. Lines that are closely spaced, rounded to whole pixels, or run a little past their ink need no cleaning up. With centered lines, a crossing is clean to within a pixel or two, apart from these limits:
+A picture can't always tell how wide a stroke is where others cover it, and the rule above doesn't suit every letter. Lines are taken as given, and a letter's ink is taken to be about equally dark. Lines that are closely spaced, rounded to whole pixels, or run a little past their ink need no cleaning up. With centered lines, a crossing is clean to within a pixel or two, apart from these limits:
 
 | Case | What can happen | What to do |
 |-|-|-|
-| A line is off the middle of its ink | It leaves a notch in its stroke until a later one fills it, and an earlier stroke can sprout into it, each by about twice the line's error | Center the line |
+| A stroke narrows inside other ink, as a brush's tip may, or has different widths on its two sides | It sprouts there, as far as its width where it comes clear | Give a `reach`, or end the stroke where its width changes |
+| A stroke swells inside other ink, and both its edges are hidden | It has a notch until a later stroke fills it, or an earlier one sprouts into it, by as much as it swells | Give a `reach` |
+| A stroke never comes clear, or only by a pixel or two, like a dot inside a stem or a hairline along one | It may take the other's whole width, or too little of its own | Give a `reach` |
+| A line is off the middle of its ink | It leaves a notch in its stroke until a later one fills it, and an earlier stroke can sprout into it, each by about twice the line's error. A thinner stroke that crosses it at a slant may sprout by more | Center the line |
 | A line shakes by a pixel or more, at many points to the pixel | A sprout as long as the crossing is wide | Smooth the line, or give a `reach` |
-| A thin stroke crosses a thick one at under 20 degrees | It takes up to the thick one's whole width there | Give a `reach` |
-| A short stroke's line runs into its tips (about one in 5,000), or a thin stroke sticks out only 1 to 3 pixels from a stubby later one | Its tips are misjudged, by up to half its width | Give a `reach` |
+| A short stroke's line runs into its tips (about one in 10,000) | Its tips are misjudged, by up to half its width | Give a `reach` |
 | Two square ends meet | A corner goes to the wrong stroke, by about a fifth of its width | A given `reach` doesn't mend this |
 | A stroke is less than half as dark as its letter's darkest pixel | A stroke that crosses it sprouts by half its width | Give a `reach` |
+| The ink has pinholes, as chalk leaves it | A pinhole is taken for an edge, so a crossing has sprouts and notches of up to half a stroke's width | Fill the pinholes, or give a `reach` |
 | A given reach is wider than its stroke, or a stroke is thinner than the least measured reach of 0.75 pixels | It takes bits of a later stroke, since the earlier stroke always wins | Give a smaller `reach` |
 | A stroke was forgotten, and touches another | It appears with that one, and isn't in `stray_count` | Add the stroke |
-| In a text, a stroke or a link passes within its reach of a later letter's ink | That ink appears early, even where the earlier letter has none | Give a wider step, or a smaller `reach` |
+| A given reach crosses bare paper, as at a bold stroke's flat end | It takes that part of a later stroke or letter | Leave out the `reach`, or end the line sooner |
+| A stroke or a link passes within its reach of later ink, in a patch that its line comes near. Letters that are under 2 pixels apart share a patch | That ink appears early, even where the earlier stroke has none | Give a wider step, or end the line sooner |
 | In a text, letters overlap where no stroke reaches | The ink follows the darker letter, whichever is written first | Give a wider step, or a `reach` that covers it |
 
 ## What's proved
@@ -179,7 +185,7 @@ These hold for every letter or text that's accepted, in every call that doesn't 
 
 For one letter:
 
-- Its lesson has your strokes, in your order. Each is one unbroken line that starts at its first point and visits all the others, with the reach that you gave it, if you gave one.
+- Its lesson has your strokes, in your order. Each is one unbroken line that starts at its first point and visits all the others, with the reach that you gave it, if you gave one. No patch is left out of that reach.
 - It's refused if its strokes are malformed or its pace is impossible, and otherwise only as `too_long`. Strokes are malformed if there are none, or if one has no points, a point far outside the picture, or a reach that isn't positive and finite.
 
 For alphabets and texts:
@@ -189,9 +195,10 @@ For alphabets and texts:
 - `writing.letters` has those letters' characters and corners.
 - A text is refused if it has no letters, has one that the alphabet lacks, or has an impossible pace. Otherwise it's refused only as `bad_size` or `too_long`.
 
-The proofs leave out four things, which are only tested:
+The proofs leave out five things, which are only tested:
 
 - **That crossings don't sprout.** The rules above would hold whatever size a measured reach came out as, and whichever stroke took the ink that's out of reach.
+- **The patches.** In the rules above, ink that the package has kept a stroke from isn't within its reach. It isn't proved that this is just the ink of the patches that its line stays away from.
 - **The geometry.** The proofs take the package's own arithmetic on trust for what's within reach, when the tip touches it, where the pencil is, and which points are too far outside.
 - **A text's strokes.** The rules hold for whatever strokes its lesson has. It isn't proved that those are your letters' strokes, in the right order and with the right joins.
 - **The limits.** It isn't proved that a lesson that's refused as `too_long` or `bad_size` really is too long or too large.
@@ -208,7 +215,9 @@ The rules about several calls are in src/proved.stet, and those about the earlie
   | Centered lines, with round, flat or square ends | 1.25 pixels |
   | The same, where square ends meet at a corner | That, and 21% of the stroke's width |
   | Lines that are off the middle by a tenth of the stroke's width | That 1.25, and twice the line's error |
-- That harder crossings of two bars are clean to within 1.75 pixels: lines from a tablet, a later stroke that ends at the crossing, a dot with a stroke through it (plus the length of its slide, if the tap slid), and 800 short strokes whose lines run into or past their tips. A longer search of those last finds a worse flaw in about one case in 5,000. Crosses whose bars are 1 to 4 pixels wide, with arms of 1 to 6, are exact.
+- That harder crossings of two bars are clean to within 1.75 pixels: lines from a tablet, a later stroke that ends at the crossing, a dot with a stroke through it (plus the length of its slide, if the tap slid), and 800 short strokes whose lines run into or past their tips. A longer search of those last finds a worse flaw in about one case in 10,000. Crosses whose bars are 1 to 4 pixels wide, with arms of 1 to 6, are exact.
+- That a covered stroke keeps its width, to within 2 pixels, on random letters: three or four strokes that cross in one place, a stroke that ends inside a thicker one, and a tapered bar with a stem. A thin stem that sticks out of a stubby bar by 2 pixels or more is exact, if the bar sticks out by 3.
+- That a stroke with no given reach shows no ink from a patch that its line stays away from, unless that's stray, and keeps the rest of what it reaches first. This is compared with a plain version on random letters and texts.
 - That closely spaced points and very long lines don't make it slow.
 - Which moment goes to ink that's out of reach, which is compared with a plain version, and `stray_count`.
 - That a lag delays such ink as it does the rest, unless it's stray.
