@@ -1,7 +1,7 @@
 // Bold letters whose flat ends are close to ink that they don't touch.
 
-import letters { Alphabet, Letter, Shape, Stroke, Timeline, Writing }
-import ./frames { due, filled, frame, line }
+import letters { Alphabet, Letter, Pace, Player, Shape, Stroke, Timeline, Writing }
+import ./frames { due, filled, frame, line, times }
 
 fn bold_i() -> Shape {
   filled(44, 100, (x, y) => 10.0 < x < 34.0 and (y < 20.0 or y > 26.0))
@@ -20,9 +20,15 @@ fn capital_l(step: Int, reach: F64? = none) -> Letter {
   }
 }
 
-fn small_l() -> Letter {
+pub fn small_l() -> Letter {
   strokes = [line([(12.0, 0.0), (12.0, 100.0)])]
   Letter { character: 'l', shape: filled(24, 100, (_, _) => true), strokes, baseline: 100 }
+}
+
+// A level bar, which joins another that follows it. An l's line starts at its top, so it doesn't.
+fn bar(character: Char, reach: F64? = none) -> Letter {
+  strokes = [line([(0.0, 10.0), (40.0, 10.0)], reach)]
+  Letter { character, shape: filled(40, 20, (_, _) => true), strokes, baseline: 20, step: 42 }
 }
 
 test "a bold i's dot waits for its own stroke" {
@@ -49,8 +55,7 @@ test "a given reach crosses bare paper, in a letter or a text" {
 
 test "a bold L's foot takes nothing from the next letter" {
   text = Writing(Alphabet([capital_l(76), small_l()], 10), "Ll")
-  expect text.letters.map(letter => (letter.start.ms(), letter.end.ms()))
-    == [(400, 1860), (2260, 3260)]
+  expect times(text) == [(400, 1860), (2260, 3260)]
   expect frame(text.timeline, 2259).count(pixel => pixel.is_shown != (pixel.x < 76.0)) == 0
 }
 
@@ -79,17 +84,60 @@ test "a neighbor that's close to both a stem and its dot doesn't let the stem ta
 }
 
 test "joined letters have one line, which reaches all their patches and no others" {
-  bar = Letter {
-    character: '-',
-    shape: filled(40, 20, (_, _) => true),
-    strokes: [line([(0.0, 10.0), (40.0, 10.0)])],
-    baseline: 20,
-    step: 42,
-  }
-
-  // The l's line starts at its top, so it isn't joined.
-  text = Writing(Alphabet([bar, small_l()], 10, is_joined_up: true), "--l")
+  text = Writing(Alphabet([bar('-'), small_l()], 10, is_joined_up: true), "--l")
   expect try due(text.timeline, 42, 90) < (0, text.letters[0].end.ms())
   expect frame(text.timeline, text.letters[1].end.ms())
     .all(pixel => pixel.is_shown == (pixel.x < 84.0))
+}
+
+// Counts the pixels of the i's dot, in a text that starts with it, that have this stroke and
+// moment.
+fn dot_pixels_due(timeline: Timeline, stroke: Int, ms: Int) -> Int {
+  List.filled_by(44 * 20, i => due(timeline, i % 44, i / 44)).count(each => each == (stroke, ms))
+}
+
+test "a bold i's dot waits for the end of its word, and appears whole" {
+  i = Letter {
+    character: 'i',
+    shape: bold_i(),
+    strokes: [stem(), dot()],
+    baseline: 100,
+    waiting: 1,
+  }
+
+  il = Writing(Alphabet([i, small_l()], 10), "il")
+  expect times(il) == [(400, 1140), (1540, 2540)] and dot_pixels_due(il.timeline, 2, 2940) == 480
+  expect il.timeline.stray_count == 0 and il.timeline.duration() == 3490ms
+
+  var player = Player(il.timeline)
+  player.seek(3490ms)
+  player.seek(2939ms)
+  expect player.erased().size == 480
+}
+
+test "in a text with a lag, a forgotten dot is stray, and appears as its own letter ends" {
+  i = Letter { character: 'i', shape: bold_i(), strokes: [stem()], baseline: 100 }
+  timeline = Writing(Alphabet([i, small_l()], 10), "il", Pace { lag: 100ms }).timeline
+  expect due(timeline, 22, 26) == (0, 500) and dot_pixels_due(timeline, 0, 1140) == 480
+  expect timeline.stray_count == 480 and timeline.duration() == 2940ms
+}
+
+test "the faintest specks make one patch of a stem and its dot, if they leave no gap of 2 pixels" {
+  (rows, expected): (List<Int>, (Int, Int)) = each(([21, 23, 25], (0, 400)), ([22, 25], (1, 1540)))
+  var ink = bold_i().ink
+  for y in rows { ink[y * 44 + 22] = 1 }
+  expect due(Timeline(Shape(44, 100, ink), [stem(), dot()]), 22, 18) == expected
+}
+
+test "in a joined stroke, just the part whose reach was given crosses bare paper" {
+  alphabet = Alphabet([small_l(), bar('g', 10.0), bar('m')], 10, is_joined_up: true)
+  (gml, mgl) = (Writing(alphabet, "gml"), Writing(alphabet, "mgl"))
+  for text in [gml, mgl] {
+    expect times(text) == [(400, 800), (820, 1220), (1620, 2620)]
+    expect text.timeline.duration() == 3020ms
+  }
+
+  expect frame(gml.timeline, 1619).count(pixel => pixel.is_shown and pixel.x > 84.0) == 0
+  expect frame(mgl.timeline, 1619).count(pixel => pixel.is_shown and pixel.x > 84.0) == 118
+  expect due(mgl.timeline, 84, 90) == (0, 1146)
 }

@@ -1,6 +1,6 @@
 // Makes letters from formulas, and reads back their frames as a child would see them.
 
-import letters { Player, Point, Shape, Stroke, Timeline }
+import letters { Player, Point, Shape, Stroke, Timeline, Writing }
 
 // A pixel is solid ink if its middle is in the shape.
 pub fn filled(width: Int, height: Int, has_ink: fn(F64, F64) -> Bool) -> Shape {
@@ -29,6 +29,11 @@ pub fn frame(timeline: Timeline, ms: Int) -> List<Pixel> {
 // Returns a pixel's stroke and its moment in milliseconds.
 pub fn due(timeline: Timeline, x: Int, y: Int) -> (Int, Int)? {
   timeline.timing_at(x, y).map(timing => (timing.stroke, timing.moment.ms()))
+}
+
+// Returns each letter's start and end, in milliseconds.
+pub fn times(text: Writing) -> List<(Int, Int)> {
+  text.letters.map(letter => (letter.start.ms(), letter.end.ms()))
 }
 
 // How far a point is from a stroke that's one straight line.
