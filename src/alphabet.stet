@@ -1,7 +1,8 @@
 // Letters that are checked and measured once, for any text to be written with.
 
+import ./piece { Piece, follows }
 import ./problem { AlphabetProblem }
-import ./reach { Piece }
+import ./reach
 import ./shape { Shape }
 import ./stroke { Stroke }
 
@@ -100,5 +101,5 @@ spec fn Glyph.is_from(self, letter: Letter) -> Bool {
     and @step == (letter.step else letter.shape.width)
     and @waiting == letter.waiting
     and @strokes.size == letter.strokes.size
-    and every i, pieces in @strokes { reach.follows(pieces, letter.strokes[i]) }
+    and every i, pieces in @strokes { follows(pieces, letter.strokes[i]) }
 }

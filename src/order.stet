@@ -1,8 +1,8 @@
 // The order that a text's strokes are written in, and where the pencil stays down between letters.
 
-import ./fence
+import ./fencing
 import ./layout { Placed }
-import ./reach { Piece }
+import ./piece { Piece }
 import ./shape { Shape }
 import ./stroke { Point }
 
@@ -31,7 +31,7 @@ pub fn Order.new(letters: [Placed], is_joined_up: Bool) -> Order {
 }
 
 // Keeps the measured strokes out of other letters' patches too. `picture` is the whole text's.
-pub fn Order.put_up_fences(edit self, picture: Shape) { fence.put_up(edit @strokes, picture) }
+pub fn Order.put_up_fences(edit self, picture: Shape) { fencing.put_up(edit @strokes, picture) }
 
 fn Order.add_word(edit self, letters: [Placed], first: Int, end: Int, is_joined_up: Bool) {
   for i in first..end {

@@ -5,7 +5,8 @@ import ./alphabet { Alphabet, Letter }
 import ./helpers { line, random_mixed_letter }
 import ./layout { Layout }
 import ./order { Order }
-import ./reach { Piece }
+import ./piece { Piece }
+import ./reach
 import ./shape { Shape }
 import ./stroke { Point, Stroke }
 import ./timeline { Timeline }

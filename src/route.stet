@@ -1,8 +1,8 @@
 // The pencil's timetable: where it is at each moment, and whether it's on the paper.
 
 import ./fence { Fence }
+import ./piece { Piece }
 import ./problem { Problem }
-import ./reach { Piece }
 import ./shape { Corner }
 import ./stroke { Point }
 

@@ -1,7 +1,7 @@
 import random
 import ./helpers { line, route_of, random_letter, solid }
+import ./piece { Piece }
 import ./plain_reach { first_reach }
-import ./reach { Piece }
 import ./route { Pace }
 import ./shape { Corner }
 

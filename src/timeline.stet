@@ -1,5 +1,6 @@
 // A letter or a text whose every ink pixel has a stroke and a moment.
 
+import ./piece { follows }
 import ./pixel_set { PixelSet }
 import ./problem { Problem }
 import ./reach
@@ -175,7 +176,7 @@ pub spec fn has_no_pixel_twice(dabs: [Dab]) -> Bool {
 // The timeline's strokes are these ones, in this order.
 pub spec fn Timeline.draws(self, strokes: [Stroke]) -> Bool {
   @route.legs.size == strokes.size
-    and every i, leg in @route.legs { reach.follows(pieces_of(leg.segments), strokes[i]) }
+    and every i, leg in @route.legs { follows(pieces_of(leg.segments), strokes[i]) }
 }
 
 pub spec fn Timeline.lags_by(self, lag: Duration) -> Bool { @lag == lag }

@@ -1,0 +1,71 @@
+// A stroke's line, cut into straight pieces.
+
+import ./fence { Fence }
+import ./shape { Corner }
+import ./stroke { Point, Stroke }
+
+// A straight part of a stroke, with one reach. Its ends are measured from `origin`, its letter's
+// corner. Adding that to them would round them, and change which pixels are just within reach.
+pub data Piece {
+  from: Point,
+  to: Point,
+  reach: F64,
+  origin: Corner = Corner {},
+  // The ink that a measured reach leaves out. A reach that was given has no fence.
+  fence: Frozen<Fence>? = none,
+}
+
+// Cuts a line at its points, and wherever else a piece would be too long. A dot is one piece with
+// no length, and no other line has such a piece.
+pub fn cut(points: [Point], longest: F64, reach: F64) -> List<Piece> {
+  claim runs_through(result, points)
+  claim every piece in result { identical(piece.reach, reach) and piece.fence is none }
+
+  var parts = List<Piece>(), from = points[0]
+  for next in points {
+    invariant is_chain(parts, points[0], from)
+
+    length = from.distance_to(next)
+    if length == 0.0 { continue }
+    count = (length / longest).ceil().to_int() else panic("points are checked to be near")
+    start = from
+    for i in 1..count {
+      to = start.toward(next, F64(i) / F64(count))
+      parts.push(Piece { from, to, reach })
+      from = to
+    }
+
+    parts.push(Piece { from, to: next, reach })
+    from = next
+  }
+
+  if parts.is_empty() { [Piece { from, to: from, reach }] } else { parts }
+}
+
+// The pieces are the stroke's line, and have its reach, with no fence, if it gave one.
+pub spec fn follows(parts: [Piece], stroke: Stroke) -> Bool {
+  runs_through(parts, stroke.points)
+    and (stroke.reach is none or every piece in parts {
+      identical(some(piece.reach), stroke.reach) and piece.fence is none
+    })
+}
+
+// The pieces make one unbroken line, which starts at the first point and visits all the others.
+pub spec fn runs_through(parts: [Piece], points: [Point]) -> Bool {
+  parts.size > 0
+    and points.size > 0
+    and is_chain(parts, points[0], parts[parts.size - 1].to)
+    and (every piece in parts { piece.origin == Corner {} })
+    and every point in points {
+      is_at(points[0], point) or any piece in parts { is_at(piece.to, point) }
+    }
+}
+
+spec fn is_chain(parts: [Piece], first: Point, last: Point) -> Bool {
+  if parts.is_empty() { return identical(first, last) }
+  identical(parts[0].from, first)
+    and identical(parts[parts.size - 1].to, last)
+    and every i in 1..parts.size { identical(parts[i - 1].to, parts[i].from) }
+}
+
+spec fn is_at(a: Point, b: Point) -> Bool { identical(a, b) or a.distance_to(b) == 0.0 }
