@@ -1,9 +1,7 @@
 // The pencil's timetable: where it is at each moment, and whether it's on the paper.
 
-import ./fence { Fence }
 import ./piece { Piece }
 import ./problem { Problem }
-import ./shape { Corner }
 import ./stroke { Point }
 
 // Moments are kept as milliseconds since the lesson began.
@@ -22,17 +20,9 @@ pub data Pace {
 // While the pencil is lifted, `stroke` is the one that it's about to draw, or else the last.
 pub data Pencil { at: Point, is_down: Bool, stroke: Int }
 
-// A piece with its times. The pencil leaves `from` at `start` and arrives at `to` at `end`,
-// which are in ticks, with their fractions.
-pub data Segment {
-  from: Point,
-  to: Point,
-  reach: F64,
-  origin: Corner = Corner {},
-  fence: Frozen<Fence>? = none,
-  start: F64,
-  end: F64,
-}
+// A piece with its times. The pencil begins it at `start` and finishes it at `end`, which are in
+// ticks, with their fractions.
+pub data Segment { piece: Piece, start: F64, end: F64 }
 
 // One stroke's part of the route. The pencil is on the paper from `down` to `up`, including both.
 pub data Leg { down: Tick, up: Tick, segments: List<Segment> }
@@ -87,10 +77,9 @@ fn time_segments(pieces: [Piece], down: Tick, pixels_per_second: F64) -> List<Se
 
   var segments = List<Segment>(), start = F64(down), length = 0.0
   for piece in pieces {
-    Piece { from, to, reach, origin, fence } = piece
-    length += from.distance_to(to)
+    length += piece.from.distance_to(piece.to)
     end = F64(down) + length * 1000.0 / pixels_per_second
-    segments.push(Segment { from, to, reach, origin, fence, start, end })
+    segments.push(Segment { piece, start, end })
     start = end
   }
 
@@ -143,14 +132,14 @@ pub fn Route.pencil_at(self, moment: Duration) -> Pencil {
 // Before the stroke this is its first point, and after it, its last.
 fn Leg.point_at(self, now: F64) -> Point {
   segment = @segments[min(@segments.partition_point(each => each.end <= now), @segments.size - 1)]
-  at = segment.point_at(now)
-  Point { x: at.x + F64(segment.origin.x), y: at.y + F64(segment.origin.y) }
+  (at, origin) = (segment.point_at(now), segment.piece.origin)
+  Point { x: at.x + F64(origin.x), y: at.y + F64(origin.y) }
 }
 
 fn Segment.point_at(self, now: F64) -> Point {
-  if now >= @end { return @to }
-  if now <= @start { return @from }
-  @from.toward(@to, (now - @start) / (@end - @start))
+  if now >= @end { return @piece.to }
+  if now <= @start { return @piece.from }
+  @piece.from.toward(@piece.to, (now - @start) / (@end - @start))
 }
 
 pub spec fn Pace.is_possible(self) -> Bool {
@@ -167,12 +156,4 @@ pub spec fn Route.is_down_in(self, span: Span) -> Bool {
 
 pub spec fn Leg.spans(self, moment: Duration) -> Bool { @down * 1ms <= moment <= @up * 1ms }
 
-pub spec fn pieces_of(segments: [Segment]) -> [Piece] {
-  segments.map(each => Piece {
-    from: each.from,
-    to: each.to,
-    reach: each.reach,
-    origin: each.origin,
-    fence: each.fence,
-  })
-}
+pub spec fn pieces_of(segments: [Segment]) -> [Piece] { segments.map(segment => segment.piece) }

@@ -5,6 +5,7 @@
 // segment skip paper and older ink 64 pixels at a time.
 
 import ./patches { Run }
+import ./piece { Piece }
 import ./pixel_set { PixelSet }
 import ./route { Leg, Route, Segment, Tick }
 import ./shape { Shape }
@@ -47,7 +48,7 @@ fn sweep(shape: Shape, leg: Leg, segment: Segment, edit untimed: PixelSet, edit 
   // Otherwise a huge reach would have each segment of a long text search its whole picture.
   if untimed.is_empty() { return }
 
-  (top, bottom) = rows_near(shape, segment)
+  (top, bottom) = rows_near(shape, segment.piece)
   for y in top..bottom {
     invariant is_swept(old untimed, old moments, untimed, moments, i => if i / shape.width < y {
       touch(shape, leg, segment, i)
@@ -75,8 +76,9 @@ inline fn sweep_row(
     none
   })
 
-  (first, end) = columns_near(shape, segment, y)
-  (row, fenced) = (y * shape.width, fenced_in_row(segment, y, first, end))
+  piece = segment.piece
+  (first, end) = columns_near(shape, piece, y)
+  (row, fenced) = (y * shape.width, fenced_in_row(piece, y, first, end))
   var index = untimed.first_in(row + first, row + end)
   while index < row + end {
     invariant index == row + end or row + first <= index < row + end and untimed.holds(index)
@@ -86,8 +88,8 @@ inline fn sweep_row(
       none
     })
 
-    if fenced.first_where(run => run.has(index - row - segment.origin.x)) is some(run) {
-      index = untimed.first_in(row + min(run.end + segment.origin.x, end), row + end)
+    if fenced.first_where(run => run.has(index - row - piece.origin.x)) is some(run) {
+      index = untimed.first_in(row + min(run.end + piece.origin.x, end), row + end)
       continue
     }
 
@@ -100,17 +102,18 @@ inline fn sweep_row(
   }
 }
 
-// Returns the runs in some of a row's columns that a segment can't take, measured from its origin.
-inline fn fenced_in_row(segment: Segment, y: Size, first: Size, end: Size) -> [Run] {
-  fence = segment.fence else return []
-  fence.runs_in(y - segment.origin.y, first - segment.origin.x, end - segment.origin.x)
+// Returns the runs in some of a row's columns that a piece can't take, measured from its origin.
+inline fn fenced_in_row(piece: Piece, y: Size, first: Size, end: Size) -> [Run] {
+  fence = piece.fence else return []
+  fence.runs_in(y - piece.origin.y, first - piece.origin.x, end - piece.origin.x)
 }
 
 inline fn moment_of_touch(leg: Leg, segment: Segment, x: Int, y: Int) -> Tick? {
   claim if result is some(moment) { leg.down <= moment <= leg.up }
 
-  middle = Point { x: middle_from(segment.origin.x, x), y: middle_from(segment.origin.y, y) }
-  fraction = try middle.first_touch(segment.from, segment.to, segment.reach)
+  Piece { from, to, reach, origin, .. } = segment.piece
+  middle = Point { x: middle_from(origin.x, x), y: middle_from(origin.y, y) }
+  fraction = try middle.first_touch(from, to, reach)
 
   // Rounding up keeps the ink from running ahead of the pencil. The clamp keeps a rounding error
   // from moving a pixel into a lift.
@@ -122,26 +125,26 @@ inline fn moment_of_touch(leg: Leg, segment: Segment, x: Int, y: Int) -> Tick? {
 fn middle_from(origin: u32, pixel: Int) -> F64 { F64(pixel) - F64(origin) + 0.5 }
 
 // The ranges of rows, and of columns in a row, that a sweep looks at.
-fn rows_near(shape: Shape, segment: Segment) -> (Size, Size) {
-  Segment { from, to, reach, origin, .. } = segment
+fn rows_near(shape: Shape, piece: Piece) -> (Size, Size) {
+  Piece { from, to, reach, origin, .. } = piece
   pixels_between(min(from.y, to.y) - reach, max(from.y, to.y) + reach, origin.y, shape.height)
 }
 
-fn columns_near(shape: Shape, segment: Segment, y: Int) -> (Size, Size) {
+fn columns_near(shape: Shape, piece: Piece, y: Int) -> (Size, Size) {
   claim result.0 <= shape.width and result.1 <= shape.width
 
-  (left, right) = row_bounds(segment, middle_from(segment.origin.y, y))
-  pixels_between(left, right, segment.origin.x, shape.width)
+  (left, right) = row_bounds(piece, middle_from(piece.origin.y, y))
+  pixels_between(left, right, piece.origin.x, shape.width)
 }
 
-// Returns a left and a right limit for what the segment reaches at the height y. They're tight for
-// a short segment, and at most a reach too wide for a long one.
-fn row_bounds(segment: Segment, y: F64) -> (F64, F64) {
-  Segment { from, to, reach, .. } = segment
+// Returns a left and a right limit for what the piece reaches at the height y. They're tight for
+// a short piece, and at most a reach too wide for a long one.
+fn row_bounds(piece: Piece, y: F64) -> (F64, F64) {
+  Piece { from, to, reach, .. } = piece
   gap = max(max(min(from.y, to.y) - y, y - max(from.y, to.y)), 0.0)
   half_chord = max(reach * reach - gap * gap, 0.0).sqrt()
 
-  // Only the part of the segment that's within reach of the row counts.
+  // Only the part of the piece that's within reach of the row counts.
   var a = from.x, b = to.x
   if (to.y - from.y).abs() > reach {
     a = from.toward(to, ((y - reach - from.y) / (to.y - from.y)).clamp(0.0, 1.0)).x
@@ -167,13 +170,14 @@ pub spec fn touch(shape: Shape, leg: Leg, segment: Segment, index: Int) -> Tick?
 
   if not 0 <= index < shape.ink.size { return none }
   (x, y) = (index % shape.width, index / shape.width)
-  (top, bottom) = rows_near(shape, segment)
+  (top, bottom) = rows_near(shape, segment.piece)
   if top <= y < bottom { touch_in_row(shape, leg, segment, x, y) } else { none }
 }
 
 spec fn touch_in_row(shape: Shape, leg: Leg, segment: Segment, x: Size, y: Size) -> Tick? {
-  (first, end) = columns_near(shape, segment, y)
-  is_fenced = any run in fenced_in_row(segment, y, first, end) { run.has(x - segment.origin.x) }
+  piece = segment.piece
+  (first, end) = columns_near(shape, piece, y)
+  is_fenced = any run in fenced_in_row(piece, y, first, end) { run.has(x - piece.origin.x) }
   if first <= x < end and not is_fenced { moment_of_touch(leg, segment, x, y) } else { none }
 }
 

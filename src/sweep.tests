@@ -55,13 +55,13 @@ test "a sweep looks at every pixel that a segment touches" (seed: u64) {
     to = Point { x: from.x + random_offset(edit rng), y: from.y + random_offset(edit rng) }
     limit = middle_of(rng.below(shape.width), rng.below(shape.height))
     reach = [from.distance_to(limit), (to.y - limit.y).abs(), 3.0 * rng.float()][rng.below(3)]
-    segment = Segment { from, to, reach, start: 0.0, end: 1.0 }
+    piece = Piece { from, to, reach }
 
     // A millionth of a tiny segment is less than these floats can tell apart.
     slack = max(1e-6, 1e-12 / from.distance_to(to))
-    (top, bottom) = rows_near(shape, segment)
+    (top, bottom) = rows_near(shape, piece)
     for y in 0..shape.height {
-      (first, end) = columns_near(shape, segment, y)
+      (first, end) = columns_near(shape, piece, y)
       for x in 0..shape.width {
         if middle_of(x, y).first_touch(from, to, reach) is some(fraction) {
           expect top <= y < bottom and first <= x < end

@@ -69,7 +69,8 @@ test "no pixel waits for a later stroke or pass than one that reaches it" (seed:
     middle = stroke.Point { x: F64(x) + 0.5, y: F64(y) + 0.5 }
     for leg in timeline.route.legs {
       for segment in leg.segments {
-        if middle.distance_to(segment.from.toward(segment.to, 0.5)) < segment.reach - 1e-9 {
+        piece = segment.piece
+        if middle.distance_to(piece.from.toward(piece.to, 0.5)) < piece.reach - 1e-9 {
           expect F64(dab.due_ms) <= segment.end.ceil() and dab.due_ms <= leg.up
         }
       }
