@@ -5,51 +5,50 @@
 
 import ./fence { Fence }
 import ./patches { Patches, Run }
-import ./piece { Piece }
+import ./piece { Piece, is_only_fenced }
 import ./shape { Corner, Shape }
 import ./stroke { Point }
 
 // How near a line has to come to the middle of one of a patch's pixels.
 const near = 1.0
 
-// Adds the picture's far patches to each piece that has a fence. What a fence had stays in it. So
-// in a text, a stem is still kept from its own dot, even if the next letter is close to them both.
+// How far a group of pieces that share one search may go from its start, in pixels.
+const longest_stretch = 32.0
+
+// Fences the strokes of a letter that's on its own.
 pub fn put_up(edit strokes: [List<Piece>], shape: Shape) {
   claim every i, stroke in strokes { is_only_fenced(stroke, (old strokes)[i]) }
 
   if not strokes.any(stroke => is_measured(stroke)) { return }
   patches = Patches(shape)
   for edit stroke in strokes {
-    if is_measured(stroke) { fence_in(edit stroke, patches) }
+    fence = fences([stroke[..]], patches)[0]
+    for edit piece in stroke { piece.set_fence(fence) }
   }
 }
 
-fn is_measured(stroke: [Piece]) -> Bool { stroke.any(piece => piece.fence is not none) }
-
-// A joined stroke has one line, but each letter's part of it has a fence of its own.
-fn fence_in(edit stroke: [Piece], patches: Patches) {
-  claim is_only_fenced(stroke, old stroke)
-
-  visited = visited_patches(stroke, patches)
-  fences = stroke.chunks_by(piece => piece.origin).map(part => fence_for(part, patches, visited))
-  var part = 0
-  for i in 0..stroke.size {
-    if i > 0 and stroke[i].origin != stroke[i - 1].origin { part += 1 }
-    if stroke[i].fence is none { continue }
-    stroke[i].fence = fences[part] else panic("a part's reach is all measured, or all given")
-  }
+// Returns a fence for each letter's part of a stroke. A joined stroke has one line, so each of its
+// parts may take ink from any patch that the whole comes near.
+pub fn fences(parts: [[Piece]], patches: Patches) -> List<Frozen<Fence>?> {
+  visited = if parts.any(is_measured) { visited_patches(parts, patches) } else { Set() }
+  parts.map(part => if is_measured(part) { fence_for(part, patches, visited) } else { none })
 }
+
+// A letter's part of a stroke is all measured, or all given.
+pub fn is_measured(part: [Piece]) -> Bool { part[0].is_measured }
 
 // Returns the numbers of the patches that a stroke's line comes near.
-fn visited_patches(stroke: [Piece], patches: Patches) -> Set<Size> {
+fn visited_patches(parts: [[Piece]], patches: Patches) -> Set<Size> {
   var visited = Set<Size>()
-  for stretch in stretches(stroke) {
-    each_run_around(stretch, near, patches, i => {
-      number = patches.numbers[i]
-      if not visited.has(number) and stretch.any(piece => comes_near(piece, patches.runs[i])) {
-        visited.add(number)
-      }
-    })
+  for part in parts {
+    for stretch in stretches(part) {
+      each_run_around(stretch, near, patches, i => {
+        number = patches.numbers[i]
+        if not visited.has(number) and stretch.any(piece => comes_near(piece, patches.runs[i])) {
+          visited.add(number)
+        }
+      })
+    }
   }
 
   visited
@@ -68,8 +67,9 @@ fn comes_near(piece: Piece, run: Run) -> Bool {
   false
 }
 
+// What the part's fence had stays in it. So in a text, a stem is still kept from its own dot, even
+// if the next letter is close to them both.
 fn fence_for(part: [Piece], patches: Patches, visited: Set<Size>) -> Frozen<Fence>? {
-  before = try part[0].fence
   var far = Set<Size>()
   for stretch in stretches(part) {
     var reach = 0.0
@@ -79,30 +79,29 @@ fn fence_for(part: [Piece], patches: Patches, visited: Set<Size>) -> Frozen<Fenc
     })
   }
 
-  if far.is_empty() { return before }
-  added = far.map(i => from_corner(patches.runs[i], part[0].origin))
-  Frozen.of(before.extended(added))
+  Piece { origin, fence, .. } = part[0]
+  if far.is_empty() { return fence }
+  var runs = far.map(i => from_corner(patches.runs[i], origin))
+  if fence is some(before) { runs.extend(before.runs) }
+  Frozen.of(Fence(runs))
 }
 
 fn from_corner(run: Run, corner: Corner) -> Run {
   Run { y: run.y - corner.y, first: run.first - corner.x, end: run.end - corner.x }
 }
 
-// Groups the pieces that are close together, since searching around each of them would be slow.
+// Groups a part's pieces that are close together, since searching around each of them would be
+// slow.
 fn stretches(pieces: [Piece]) -> List<[Piece]> {
   var groups = List<[Piece]>(), first = 0
   for i in 1..=pieces.size {
-    if i == pieces.size or not is_close(pieces[first], pieces[i]) {
+    if i == pieces.size or pieces[first].from.distance_to(pieces[i].to) > longest_stretch {
       groups.push(pieces[first..i])
       first = i
     }
   }
 
   groups
-}
-
-fn is_close(piece: Piece, later: Piece) -> Bool {
-  piece.origin == later.origin and piece.from.distance_to(later.to) <= 32.0
 }
 
 // Visits each run in a box that has all that's within `margin` of a stretch.
@@ -120,12 +119,4 @@ inline fn each_run_around(stretch: [Piece], margin: F64, patches: Patches, visit
 
 fn whole(position: F64) -> Int {
   position.floor().to_int() else panic("points are near the picture, and so are measured reaches")
-}
-
-// The pieces are as they were, apart from what's in their fences. None has gained or lost one.
-pub spec fn is_only_fenced(pieces: [Piece], before: [Piece]) -> Bool {
-  pieces.size == before.size and every i, piece in pieces {
-    identical(piece, Piece { ..before[i], fence: piece.fence })
-      and (piece.fence is none) == (before[i].fence is none)
-  }
 }

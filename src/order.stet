@@ -2,24 +2,26 @@
 
 import ./fencing
 import ./layout { Placed }
+import ./patches { Patches }
 import ./piece { Piece }
+import ./route { Route, Span }
 import ./shape { Shape }
 import ./stroke { Point }
 
 // The longest way across from one letter to the next, in pixels.
 const longest_link = 2.0
 
-// Where one of a letter's strokes went: it's the pieces first..end of one of the text's strokes.
-pub data Part { stroke: Size, first: Size, end: Size }
+// Where one of a letter's own strokes went: it's the pieces first..end of one of the text's
+// strokes. If it has a link to the next letter, that's the piece at `end`.
+pub data Part { letter: Size, stroke: Size, first: Size, end: Size, has_link: Bool = false }
 
-pub type Order {
-  pub readonly strokes: List<List<Piece>>,
-  // For each letter, a part for each of its own strokes.
-  pub readonly parts: List<List<Part>>,
-}
+fn Part.end_with_link(self) -> Size { @end + Int(@has_link) }
+
+// Both lists are in the order that they're written.
+pub type Order { pub readonly strokes: List<List<Piece>>, pub readonly parts: List<Part> }
 
 pub fn Order.new(letters: [Placed], is_joined_up: Bool) -> Order {
-  var order = Order { strokes: [], parts: List.filled(letters.size, List<Part>()) }, word_start = 0
+  var order = Order { strokes: [], parts: [] }, word_start = 0
   for end in 1..=letters.size {
     if end == letters.size or letters[end].position > letters[end - 1].position + 1 {
       order.add_word(letters, word_start, end, is_joined_up)
@@ -31,7 +33,32 @@ pub fn Order.new(letters: [Placed], is_joined_up: Bool) -> Order {
 }
 
 // Keeps the measured strokes out of other letters' patches too. `picture` is the whole text's.
-pub fn Order.put_up_fences(edit self, picture: Shape) { fencing.put_up(edit @strokes, picture) }
+pub fn Order.put_up_fences(edit self, picture: Shape) {
+  if not @parts.any(part => fencing.is_measured(@pieces_of(part))) { return }
+  patches = Patches(picture)
+  for parts in @parts.chunks_by(part => part.stroke) {
+    for i, fence in fencing.fences(parts.map(part => @pieces_of(part)), patches) {
+      for edit piece in @strokes[parts[i].stroke][parts[i].first..parts[i].end_with_link()] {
+        piece.set_fence(fence)
+      }
+    }
+  }
+}
+
+// A link goes with the part that it leaves.
+fn Order.pieces_of(self, part: Part) -> [Piece] {
+  @strokes[part.stroke][part.first..part.end_with_link()]
+}
+
+// For each of the text's letters, returns when the route draws each of its own strokes.
+pub fn Order.spans(self, route: Route, letter_count: Size) -> List<List<Span>> {
+  var spans = List.filled(letter_count, List<Span>())
+  for part in @parts {
+    spans[part.letter].push(route.legs[part.stroke].span(part.first, part.end))
+  }
+
+  spans
+}
 
 fn Order.add_word(edit self, letters: [Placed], first: Int, end: Int, is_joined_up: Bool) {
   for i in first..end {
@@ -41,6 +68,7 @@ fn Order.add_word(edit self, letters: [Placed], first: Int, end: Int, is_joined_
           and i > first
           and link(letters[i - 1], letters[i]) is some(piece) {
         @strokes[@strokes.size - 1].push(piece)
+        @parts[@parts.size - 1].has_link = true
       } else {
         @strokes.push([])
       }
@@ -66,7 +94,7 @@ fn Order.draw(edit self, letters: [Placed], i: Int, own: Int) {
     pieces.push(Piece { ..piece, origin: letters[i].corner })
   }
 
-  @parts[i].push(Part { stroke, first, end: pieces.size })
+  @parts.push(Part { letter: i, stroke, first, end: pieces.size })
 }
 
 // Returns the way across from one letter to the next, if it's short enough. It's measured from the
@@ -77,5 +105,5 @@ fn link(before: Placed, after: Placed) -> Piece? {
   (right, down) = (Int(after.corner.x) - before.corner.x, Int(after.corner.y) - before.corner.y)
   to = Point { x: start.x + F64(right), y: start.y + F64(down) }
   if last.to.distance_to(to) > longest_link { return none }
-  Piece { from: last.to, to, reach: last.reach, origin: before.corner, fence: last.fence }
+  Piece { ..last, from: last.to, to, origin: before.corner }
 }

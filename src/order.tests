@@ -9,7 +9,8 @@ fn order_of(alphabet: Alphabet, text: Str) -> Order {
 
 // For each letter, which of the text's strokes each of its own is in.
 fn numbers(alphabet: Alphabet, text: Str) -> List<List<Int>> {
-  order_of(alphabet, text).parts.map(parts => parts.map(part => Int(part.stroke)))
+  parts = order_of(alphabet, text).parts.sorted_by(part => part.letter)
+  parts.chunks_by(part => part.letter).map(own => own.map(part => Int(part.stroke)))
 }
 
 // An m with a second stroke that ends where the first does, and two dots there that wait.

@@ -11,15 +11,22 @@ pub data Piece {
   to: Point,
   reach: F64,
   origin: Corner = Corner {},
-  // The ink that a measured reach leaves out. A reach that was given has no fence.
+  // Whether the reach was measured from the ink, and not given.
+  is_measured: Bool = false,
+  // The ink that the reach leaves out, if there's any.
   fence: Frozen<Fence>? = none,
+}
+
+// A reach that was given is taken as given, even across bare paper, so it gets no fence.
+pub fn Piece.set_fence(edit self, fence: Frozen<Fence>?) {
+  if @is_measured { @fence = fence }
 }
 
 // Cuts a line at its points, and wherever else a piece would be too long. A dot is one piece with
 // no length, and no other line has such a piece.
 pub fn cut(points: [Point], longest: F64, reach: F64) -> List<Piece> {
   claim runs_through(result, points)
-  claim every piece in result { identical(piece.reach, reach) and piece.fence is none }
+  claim every piece in result { piece.is_given(reach) }
 
   var parts = List<Piece>(), from = points[0]
   for next in points {
@@ -45,9 +52,21 @@ pub fn cut(points: [Point], longest: F64, reach: F64) -> List<Piece> {
 // The pieces are the stroke's line, and have its reach, with no fence, if it gave one.
 pub spec fn follows(parts: [Piece], stroke: Stroke) -> Bool {
   runs_through(parts, stroke.points)
-    and (stroke.reach is none or every piece in parts {
-      identical(some(piece.reach), stroke.reach) and piece.fence is none
-    })
+    and if stroke.reach is some(reach) {
+      every piece in parts { piece.is_given(reach) }
+    }
+}
+
+spec fn Piece.is_given(self, reach: F64) -> Bool {
+  identical(@reach, reach) and not @is_measured and @fence is none
+}
+
+// The pieces are as they were, apart from the fences of those that are measured.
+pub spec fn is_only_fenced(pieces: [Piece], before: [Piece]) -> Bool {
+  pieces.size == before.size and every i, piece in pieces {
+    identical(piece, before[i])
+      or before[i].is_measured and identical(piece, Piece { ..before[i], fence: piece.fence })
+  }
 }
 
 // The pieces make one unbroken line, which starts at the first point and visits all the others.

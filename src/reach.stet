@@ -6,7 +6,6 @@
 // corrects it wherever the letter's lines meet.
 
 import ./cover { Section }
-import ./fence { Fence }
 import ./fencing
 import ./piece { Piece, cut, follows, runs_through }
 import ./shape { Shape }
@@ -70,11 +69,11 @@ fn measured(points: [Point], reaches: [F64]) -> List<Piece> {
   claim runs_through(result, points)
 
   var parts = cut(points, spacing, least_reach)
-  (strides, empty) = (strides_of(parts), Frozen.of(Fence()))
+  strides = strides_of(parts)
   for i, reach in reaches {
     for at in strides[i].first..strides[i].end {
       parts[at].reach = max(reach, least_reach)
-      parts[at].fence = empty
+      parts[at].is_measured = true
     }
   }
 

@@ -42,8 +42,7 @@ pub fn Writing.new(alphabet: Alphabet, text: Str, pace: Pace = Pace {}) -> Writi
   shape = layout.picture()
   order.put_up_fences(shape)
   route = Route(order.strokes, pace)
-  spans =
-    order.parts.map(parts => parts.map(part => route.legs[part.stroke].span(part.first, part.end)))
+  spans = order.spans(route, layout.letters.size)
   letters = List.filled_by(layout.letters.size, i => written(layout.letters[i], spans[i]))
   var (moments, led_to, stray_count) =
     text_moments(layout, shape, route, spans, Pace { ..pace, lag: 0s })
