@@ -32,15 +32,16 @@ pub fn Order.new(letters: [Placed], is_joined_up: Bool) -> Order {
   order
 }
 
-// Keeps the measured strokes out of other letters' patches too. `picture` is the whole text's.
-pub fn Order.put_up_fences(edit self, picture: Shape) {
+// Keeps the measured strokes out of other letters' patches too. `picture` is the whole text's, and
+// `route` was made from this order's strokes.
+pub fn Order.put_up_fences(self, picture: Shape, edit route: Route) {
+  claim route.is_only_fenced(old route)
+
   if not @parts.any(part => fencing.is_measured(@pieces_of(part))) { return }
   patches = Patches(picture)
   for parts in @parts.chunks_by(part => part.stroke) {
     for i, fence in fencing.fences(parts.map(part => @pieces_of(part)), patches) {
-      for edit piece in @strokes[parts[i].stroke][parts[i].first..parts[i].end_with_link()] {
-        piece.set_fence(fence)
-      }
+      route.set_fence(parts[i].stroke, parts[i].first, parts[i].end_with_link(), fence)
     }
   }
 }

@@ -1,6 +1,7 @@
 // The pencil's timetable: where it is at each moment, and whether it's on the paper.
 
-import ./piece { Piece }
+import ./fence { Fence }
+import ./piece { Piece, is_only_fenced }
 import ./problem { Problem }
 import ./stroke { Point }
 
@@ -86,6 +87,14 @@ fn time_segments(pieces: [Piece], down: Tick, pixels_per_second: F64) -> List<Se
   segments
 }
 
+// Sets the fence of a stroke's segments first..end. A fence has no bearing on the pencil, so it can
+// be put up after the route is timed.
+pub fn Route.set_fence(edit self, stroke: Size, first: Size, end: Size, fence: Frozen<Fence>?) {
+  claim @is_only_fenced(old self)
+
+  for edit segment in @legs[stroke].segments[first..end] { segment.piece.set_fence(fence) }
+}
+
 // The ticks from `down` to `up`, including both.
 pub data Span { down: Tick, up: Tick } where down <= up
 
@@ -152,6 +161,13 @@ pub spec fn Route.is_down(self, tick: Int) -> Bool {
 
 pub spec fn Route.is_down_in(self, span: Span) -> Bool {
   any leg in @legs { leg.down <= span.down and span.up <= leg.up }
+}
+
+// It has the same strokes, apart from the fences of their measured pieces.
+pub spec fn Route.is_only_fenced(self, before: Route) -> Bool {
+  @legs.size == before.legs.size and every i, leg in @legs {
+    is_only_fenced(pieces_of(leg.segments), pieces_of(before.legs[i].segments))
+  }
 }
 
 pub spec fn Leg.spans(self, moment: Duration) -> Bool { @down * 1ms <= moment <= @up * 1ms }

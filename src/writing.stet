@@ -37,11 +37,12 @@ pub fn Writing.new(alphabet: Alphabet, text: Str, pace: Pace = Pace {}) -> Writi
   claim if succeeds { result.timeline.lags_by(pace.lag) }
 
   layout = Layout(alphabet, text.char_list())
-  var order = Order(layout.letters, alphabet.is_joined_up)
-  _ = Route(order.strokes, pace)  // Any refusal comes before the picture is made.
+  order = Order(layout.letters, alphabet.is_joined_up)
+  var route = Route(order.strokes, pace)
+
+  // A picture can take gigabytes, so it's made only once the layout and the route are accepted.
   shape = layout.picture()
-  order.put_up_fences(shape)
-  route = Route(order.strokes, pace)
+  order.put_up_fences(shape, edit route)
   spans = order.spans(route, layout.letters.size)
   letters = List.filled_by(layout.letters.size, i => written(layout.letters[i], spans[i]))
   var (moments, led_to, stray_count) =
