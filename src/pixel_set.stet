@@ -7,6 +7,13 @@ pub type PixelSet {
 }
   claim @cleared <= @words.size and every i in 0..@cleared { @words[i] == 0 }
 
+// Has room for that many pixels, and holds none of them.
+pub fn PixelSet.empty(size: Size) -> PixelSet {
+  claim every i: Size { not result.holds(i) }
+
+  PixelSet { words: List.filled(size.ceil_div(64), u64(0)) }
+}
+
 // Returns the pixels that have any ink.
 pub fn PixelSet.of_ink(ink: [u8]) -> PixelSet {
   claim every i in 0..ink.size { result.holds(i) == (ink[i] != 0) }
@@ -39,6 +46,15 @@ pub fn PixelSet.has(self, index: Size) -> Bool {
   (@words[index >> 6] >> (index & 63)) & 1 == 1
 }
 
+pub fn PixelSet.count(self) -> Size { @words.sum(word => word.count_ones()) }
+
+pub fn PixelSet.add(edit self, index: Size) {
+  claim every i: Size { @holds(i) == (i == index or (old self).holds(i)) }
+
+  @cleared = min(@cleared, index >> 6)
+  @words[index >> 6] |= u64(1) << (index & 63)
+}
+
 // Returns whether it was a member.
 pub fn PixelSet.remove(edit self, index: Size) -> Bool {
   claim result == (old self).holds(index)
@@ -49,7 +65,7 @@ pub fn PixelSet.remove(edit self, index: Size) -> Bool {
   true
 }
 
-// A set never grows, so each call carries on from where the last one stopped.
+// Each call carries on from where the last one stopped, so it's cheap to ask often.
 pub fn PixelSet.is_empty(edit self) -> Bool {
   claim identical(@words, old @words)
   claim if result {

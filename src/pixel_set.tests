@@ -27,3 +27,11 @@ test "a set is empty once its last member is removed, in any order" {
 
   expect set.is_empty()
 }
+
+test "a set counts what's added to it, even after it was found to be empty" (indexes: List<u8>) {
+  var set = PixelSet.empty(256)
+  expect set.is_empty()
+  for index in indexes { set.add(index) }
+  expect set.count() == Set.of(indexes).size and set.is_empty() == indexes.is_empty()
+  for index in 0..256 { expect set.has(index) == indexes.has(u8(index)) }
+}

@@ -1,12 +1,11 @@
 // A letter or a text whose every ink pixel has a stroke and a moment.
 
+import ./draft { Draft }
 import ./piece { follows }
-import ./pixel_set { PixelSet }
 import ./problem { Problem }
 import ./reach
 import ./route { Pace, Pencil, Route, Tick, pieces_of }
 import ./shape { Shape }
-import ./spread
 import ./stroke { Stroke }
 import ./sweep
 import ./trail
@@ -44,56 +43,29 @@ pub fn Timeline.new(take shape: Shape, strokes: [Stroke], pace: Pace = Pace {}) 
 
   stroke.check(strokes, shape)
   route = Route(reach.pieces(strokes, shape), pace)
-  var moments = letter_moments(shape, route)
-  trail.delay(route, pace.lag, edit moments, _ => false)
-  stray_count = time_strays(shape.ink, route.legs[route.legs.size - 1].up, edit moments)
-  Timeline.of(shape, route, pace.lag, moments, stray_count)
+  draft = Draft.of_letter(shape, route)
+  Timeline.of(shape, route, pace.lag, draft)
 }
 
+// Adds the lag to a draft's moments, and sorts the ink by them.
 internal fn Timeline.of(
   take shape: Shape,
   take route: Route,
   lag: Duration,
-  take moments: List<Tick>,
-  stray_count: Size,
+  take draft: Draft,
 ) -> Timeline {
-  proved require lag >= 0s and keeps_reached(shape, route, lag, moments)
-  proved require every i, ink in shape.ink { ink == 0 or route.is_down(moments[i]) }
+  proved require lag >= 0s and draft.times(shape, route)
 
   claim identical(result.shape, old shape) and identical(result.route, old route)
-  claim result.lags_by(lag) and identical(result.moments, old moments)
+  claim result.lags_by(lag)
+  claim every i, before in (old draft).moments {
+    result.moments[i] == before or trail.trails(result.route, lag, before, result.moments[i])
+  }
 
+  var moments = take draft.moments
+  trail.delay(route, lag, draft.stray, edit moments)
   dabs = sorted_dabs(shape.ink, moments)
-  Timeline { shape, dabs, stray_count, route, lag, moments }
-}
-
-// Returns the moment of each of one letter's pixels with no lag, or 0 for paper and for stray ink.
-pub fn letter_moments(shape: Shape, route: Route) -> List<Tick> {
-  claim keeps_reached(shape, route, 0s, result)
-  claim every moment in result { moment == 0 or route.is_down(moment) }
-
-  var untimed = PixelSet.of_ink(shape.ink), moments = List.filled(shape.ink.size, Tick(0))
-  sweep.time_reached(shape, route, edit untimed, edit moments)
-  spread.time_joined(shape, edit untimed, edit moments)
-  moments
-}
-
-fn time_strays(ink: [u8], last: Tick, edit moments: [Tick]) -> Size {
-  require moments.size == ink.size
-
-  claim every i, moment in moments {
-    moment == if ink[i] != 0 and (old moments)[i] == 0 { last } else { (old moments)[i] }
-  }
-
-  var count: Size = 0
-  for i in 0..ink.size {
-    if ink[i] != 0 and moments[i] == 0 {
-      moments[i] = last
-      count += 1
-    }
-  }
-
-  count
+  Timeline { shape, dabs, stray_count: draft.stray.count(), route, lag, moments }
 }
 
 fn sorted_dabs(ink: [u8], moments: [Tick]) -> List<Dab> {
@@ -148,7 +120,7 @@ pub spec fn Timeline.ink_at(self, index: Int, now: Duration) -> u8 {
 }
 
 // There's a moment for each pixel, and that of ink that the route reaches trails its first touch.
-pub spec fn keeps_reached(shape: Shape, route: Route, lag: Duration, moments: [Tick]) -> Bool {
+spec fn keeps_reached(shape: Shape, route: Route, lag: Duration, moments: [Tick]) -> Bool {
   moments.size == shape.ink.size and every i, ink in shape.ink {
     if ink != 0 and sweep.first_in_route(shape, route, route.legs.size, i) is some(moment) {
       trail.trails(route, lag, moment, moments[i])

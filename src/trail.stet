@@ -1,15 +1,16 @@
 // Lets the ink trail the pencil.
 
+import ./pixel_set { PixelSet }
 import ./route { Route, Tick }
 
 // Delays each pixel that has a moment and isn't stray. No ink may appear while the pencil is
 // lifted, so a pixel is never delayed past the end of its stroke.
-pub fn delay(route: Route, lag: Duration, edit moments: [Tick], is_stray: fn(Size) -> Bool) {
+pub fn delay(route: Route, lag: Duration, stray: PixelSet, edit moments: [Tick]) {
   require lag >= 0s
   proved require every moment in moments { moment == 0 or route.is_down(moment) }
 
   claim every i, before in old moments {
-    if before == 0 or is_stray(i) {
+    if before == 0 or stray.holds(i) {
       moments[i] == before
     } else {
       trails(route, lag, before, moments[i])
@@ -22,7 +23,7 @@ pub fn delay(route: Route, lag: Duration, edit moments: [Tick], is_stray: fn(Siz
   if lag < 1ms { return }
   var stroke = 0
   for i, edit moment in moments {
-    if moment == 0 or is_stray(i) { continue }
+    if moment == 0 or stray.has(i) { continue }
 
     // Neighbors are mostly on the same stroke, which saves searching a long text's route.
     if not route.legs[stroke].down <= moment <= route.legs[stroke].up {

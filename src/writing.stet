@@ -1,6 +1,7 @@
 // Makes a lesson from an alphabet and a line of text.
 
 import ./alphabet { Alphabet, Glyph }
+import ./draft { Draft }
 import ./layout { Layout, Placed, can_spell }
 import ./order { Order }
 import ./pixel_set { PixelSet }
@@ -8,8 +9,7 @@ import ./problem { Problem, TextProblem }
 import ./route { Pace, Route, Span, Tick }
 import ./shape { Shape }
 import ./sweep
-import ./timeline { Timeline, keeps_reached, letter_moments }
-import ./trail
+import ./timeline { Timeline }
 
 // (x, y) is the top left corner of its picture. `start` is when its first stroke starts, and `end`
 // is when its last stroke that doesn't wait ends.
@@ -45,10 +45,8 @@ pub fn Writing.new(alphabet: Alphabet, text: Str, pace: Pace = Pace {}) -> Writi
   order.put_up_fences(shape, edit route)
   spans = order.spans(route, layout.letters.size)
   letters = List.filled_by(layout.letters.size, i => written(layout.letters[i], spans[i]))
-  var (moments, led_to, stray_count) =
-    text_moments(layout, shape, route, spans, Pace { ..pace, lag: 0s })
-  trail.delay(route, pace.lag, edit moments, i => not led_to.has(i))
-  Writing { timeline: Timeline.of(shape, route, pace.lag, moments, stray_count), letters }
+  draft = text_draft(layout, shape, route, spans, Pace { ..pace, lag: 0s })
+  Writing { timeline: Timeline.of(shape, route, pace.lag, draft), letters }
 }
 
 fn written(letter: Placed, spans: [Span]) -> WrittenLetter {
@@ -63,37 +61,23 @@ fn written(letter: Placed, spans: [Span]) -> WrittenLetter {
   }
 }
 
-// Returns each pixel's moment with no lag, the ink that a stroke leads to, and how much is stray.
 // `spans` says when the route draws each of each letter's own strokes.
-fn text_moments(
-  layout: Layout,
-  shape: Shape,
-  route: Route,
-  spans: [List<Span>],
-  pace: Pace,
-) -> (List<Tick>, PixelSet, Size) fails Problem {
+fn text_draft(layout: Layout, shape: Shape, route: Route, spans: [List<Span>], pace: Pace) -> Draft
+    fails Problem {
   proved require layout.is_shown_by(shape)
   proved require every own in spans {
     every span in own { route.is_down_in(span) }
   }
 
   claim if pace.is_possible() { succeeds or fails :too_long }
-  claim if succeeds {
-    keeps_reached(shape, route, 0s, result.0) and has_reached(shape, route, result.1)
-  }
-
-  claim if succeeds {
-    every i, moment in result.0 {
-      if shape.ink[i] == 0 { moment == 0 } else { route.is_down(moment) }
-    }
-  }
+  claim if succeeds { result.times(shape, route) }
 
   var untimed = PixelSet.of_ink(shape.ink), moments = List.filled(shape.ink.size, Tick(0))
-  var led_to = copy untimed  // All the ink, until some is found to be stray.
+  var stray = PixelSet.empty(shape.ink.size)
   sweep.time_reached(shape, route, edit untimed, edit moments)
 
   // A pixel is timed only once, so of the letters that are darkest there, it follows the first.
-  var solos = Map<Char, Solo>(), stray_count: Size = 0
+  var solos = Map<Char, Solo>()
   for i, letter in layout.letters {
     invariant every index, ink in shape.ink {
       if untimed.holds(index) {
@@ -106,22 +90,14 @@ fn text_moments(
     }
 
     if not solos.has(letter.character) { solos[letter.character] = Solo(letter.glyph, pace) }
-    stray_count += follow(
-      letter,
-      solos[letter.character],
-      spans[i],
-      shape,
-      edit untimed,
-      edit moments,
-      edit led_to,
-    )
+    follow(letter, solos[letter.character], spans[i], shape, edit untimed, edit moments, edit stray)
   }
 
-  (moments, led_to, stray_count)
+  Draft { moments, stray }
 }
 
 // Times each pixel in `untimed` where the letter is as dark as the picture, and removes it. Those
-// that are stray are removed from `led_to` too, and it returns how many they are.
+// that are stray in the letter are added to `stray`.
 fn follow(
   letter: Placed,
   solo: Solo,
@@ -129,8 +105,8 @@ fn follow(
   shape: Shape,
   edit untimed: PixelSet,
   edit moments: [Tick],
-  edit led_to: PixelSet,
-) -> Size {
+  edit stray: PixelSet,
+) {
   require moments.size == shape.ink.size
   proved require letter.right() <= shape.width
   proved require every i, ink in shape.ink { ink != 0 or not untimed.holds(i) }
@@ -145,11 +121,10 @@ fn follow(
   )
 
   claim every i: Size {
-    led_to.holds(i) or not (old led_to).holds(i) or (old untimed).holds(i)
+    not stray.holds(i) or (old stray).holds(i) or (old untimed).holds(i)
   }
 
   own = letter.glyph.shape
-  var stray_count: Size = 0
   for y in 0..own.height {
     invariant is_timed_in(
       spans,
@@ -177,34 +152,30 @@ fn follow(
       own_index = y * own.width + index - start
       if own.ink[own_index] == shape.ink[index] {
         moments[index] = solo.moment_in_text(own_index, spans)
-        if solo.is_stray(own_index) and led_to.remove(index) { stray_count += 1 }
+        if solo.draft.stray.has(own_index) { stray.add(index) }
         _ = untimed.remove(index)
       }
 
       index = untimed.first_in(index + 1, end)
     }
   }
-
-  stray_count
 }
 
 // How a letter is revealed when it's alone, with no lag.
-type Solo { route: Route, moments: List<Tick> }
+type Solo { route: Route, draft: Draft }
 
 fn Solo.new(glyph: Glyph, pace: Pace) -> Solo fails Problem {
   route = Route(glyph.strokes, pace)
-  Solo { moments: letter_moments(glyph.shape, route), route }
+  Solo { draft: Draft.of_letter(glyph.shape, route), route }
 }
-
-fn Solo.is_stray(self, index: Size) -> Bool { @moments[index] == 0 }
 
 // Returns when an ink pixel is due, if the letter's strokes are drawn in `spans`.
 fn Solo.moment_in_text(self, index: Size, spans: [Span]) -> Tick {
   claim is_in_one(spans, result)
 
-  if @is_stray(index) { return spans[spans.size - 1].up }
-  stroke = @route.stroke_at(Duration.from_ms(@moments[index]))
-  elapsed = @moments[index] - @route.legs[stroke].down
+  if @draft.stray.has(index) { return spans[spans.size - 1].up }
+  stroke = @route.stroke_at(Duration.from_ms(@draft.moments[index]))
+  elapsed = @draft.moments[index] - @route.legs[stroke].down
 
   // A joined stroke may start between two ticks. Its start and `elapsed` are then both rounded up,
   // so their sum can be a tick past its end.
@@ -219,15 +190,6 @@ spec fn Writing.shows(self, places: Layout) -> Bool {
       Placed { character, corner, .. } = places.letters[i]
       letter.character == character and letter.x == corner.x and letter.y == corner.y
     }
-}
-
-// The set has all the ink that the route reaches.
-spec fn has_reached(shape: Shape, route: Route, pixels: PixelSet) -> Bool {
-  every i, ink in shape.ink {
-    if ink != 0 and sweep.first_in_route(shape, route, route.legs.size, i) is not none {
-      pixels.holds(i)
-    }
-  }
 }
 
 spec fn is_darkest(letter: Placed, shape: Shape, index: Int) -> Bool {
