@@ -3,6 +3,7 @@
 // There it's as wide as it is where it comes clear of them, or the wider of the two if it comes
 // clear on both sides. The ink alone can't say where that is, so this looks at the other lines.
 
+import ./nearest { wider_of_nearest }
 import ./overlap { Overlaps, Progress }
 import ./shape { Shape }
 import ./stroke { Point }
@@ -80,7 +81,7 @@ fn cover_of(section: Section, now: Progress, overlaps: Overlaps) -> Cover {
 fn stroke_reaches(sections: [Section], covers: [Cover]) -> List<F64> {
   if covers.all(cover => cover.edge_count == 0) { return sections.map(section => section.reach) }
 
-  clearings = nearest_clearings(clear_sections(sections, covers))
+  clearings = wider_of_nearest(clear_sections(sections, covers), Clearing {}, wider)
   List.filled_by(sections.size, i => {
     (section, Clearing { reach, is_past_tip }) = (sections[i], clearings[i])
     by_rule = min(section.room, reach)
@@ -93,6 +94,10 @@ fn stroke_reaches(sections: [Section], covers: [Cover]) -> List<F64> {
 
 // A place where a stroke is clear of the others, and its reach there.
 data Clearing { reach: F64 = 0.0, is_past_tip: Bool = false }
+
+fn wider(a: Clearing, b: Clearing) -> Clearing {
+  Clearing { reach: max(a.reach, b.reach), is_past_tip: a.is_past_tip or b.is_past_tip }
+}
 
 // A stroke is clear where it has an edge of its own. But the others' ink is known only roughly, and
 // deep inside it a look may slip past that. So the line has to come out too, in the same stretch.
@@ -113,23 +118,4 @@ fn clear_sections(sections: [Section], covers: [Cover]) -> List<Clearing?> {
   }
 
   clear
-}
-
-// Returns each section's own clearing, or else the wider of the ones before and after it.
-fn nearest_clearings(clear: [Clearing?]) -> List<Clearing> {
-  var nearest = List<Clearing>(), before = Clearing {}, after = Clearing {}
-  for clearing in clear {
-    before = clearing else before
-    nearest.push(before)
-  }
-
-  for i, clearing in reverse clear {
-    after = clearing else after
-    nearest[i] = Clearing {
-      reach: max(nearest[i].reach, after.reach),
-      is_past_tip: nearest[i].is_past_tip or after.is_past_tip,
-    }
-  }
-
-  nearest
 }

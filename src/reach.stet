@@ -7,6 +7,7 @@
 
 import ./cover { Section }
 import ./fencing
+import ./nearest { wider_of_nearest }
 import ./piece { Piece, cut, follows, runs_through }
 import ./shape { Shape }
 import ./stroke { Point, Stroke }
@@ -107,18 +108,8 @@ fn strides_of(parts: [Piece]) -> List<Stride> {
 fn without_bulges(readings: [Reading]) -> List<F64> {
   steady = List.filled_by(readings.size, i => steady_room(readings, i))
   least_cap = waist(readings)
-  var caps = List.filled(readings.size, 0.0), before = 0.0, after = 0.0
-  for i, room in steady {
-    before = room else before
-    caps[i] = max(before, least_cap)
-  }
-
-  for i, room in reverse steady {
-    after = room else after
-    caps[i] = min(readings[i].room, max(caps[i], after))
-  }
-
-  caps
+  caps = wider_of_nearest(steady, 0.0, (before, after) => max(before, after))
+  List.filled_by(readings.size, i => min(readings[i].room, max(caps[i], least_cap)))
 }
 
 // A reading is steady if the stroke doesn't get much narrower within that same distance of it. A
