@@ -7,6 +7,7 @@
 
 import ./cover { Section }
 import ./fencing
+import ./gauge { Gauge }
 import ./nearest { wider_of_nearest }
 import ./piece { Piece, cut, follows, runs_through }
 import ./shape { Shape }
@@ -28,15 +29,12 @@ pub fn pieces(strokes: [Stroke], shape: Shape) -> List<List<Piece>> {
   claim result.size == strokes.size
   claim every i, stroke in strokes { follows(result[i], stroke) }
 
-  // A soft edge is taken to be where the ink is half as dark as it gets.
-  var darkest: u8 = 1
-  for ink in shape.ink { darkest = max(darkest, ink) }
-  gauge = Gauge { shape, threshold: darkest - darkest / 2 }
+  gauge = Gauge(shape)
 
   // A stroke whose reach is given is measured too, since its ink may cover the others.
   is_any_measured = strokes.any(stroke => stroke.reach is none)
   reaches = if is_any_measured {
-    cover.reaches(strokes.map(stroke => gauge.sections(stroke.points)), shape)
+    cover.reaches(strokes.map(stroke => sections(stroke.points, gauge)), shape)
   } else {
     []
   }
@@ -168,23 +166,21 @@ fn Reading.tapers_from(self, inner: Reading) -> Bool {
   @is_in_tip() and depth > 0.0 and inner.room <= (room * room + depth * depth) / (2.0 * depth)
 }
 
-type Gauge { shape: read Shape, threshold: u8 }
-
 // A line that's shorter than the room beside it is a dot, made by a tap that slid a little.
-fn Gauge.sections(self, points: [Point]) -> List<Section> {
+fn sections(points: [Point], gauge: Gauge) -> List<Section> {
   strides = strides_of(cut(points, spacing, least_reach))
-  (readings, length) = (@readings(strides), strides.sum(stride => stride.length()))
+  (readings, length) = (readings_along(gauge, strides), strides.sum(stride => stride.length()))
   (is_dot, capped) = (readings.all(reading => reading.room > length), without_bulges(readings))
   List.filled_by(strides.size, i => {
     (reading, middle) = (readings[i], strides[i].middle())
-    full_reach = @full_reach(middle, reading, capped[i])
+    full_reach = full_reach_at(gauge, middle, reading, capped[i])
     Section {
       from: strides[i].from,
       to: strides[i].to,
       along: reading.along,
       room: reading.room,
       edges: [reading.edge(middle, 1.0), reading.edge(middle, -1.0)],
-      reach: if is_dot { @room_around(middle) } else { capped[i] },
+      reach: if is_dot { gauge.room_around(middle) } else { capped[i] },
       // A reach errs on the narrow side, and a look along the rest would seem to be clear.
       radius: min(reading.room, (full_reach else capped[i]) + 0.5),
       full_reach,
@@ -202,19 +198,21 @@ fn Reading.edge(self, at: Point, sign: F64) -> Point {
 
 // A cap makes a tapered stroke too narrow, but the widest disc that fits in the ink doesn't. If the
 // room at the side is much more than that, the look ran on down some other ink, and this is none.
-fn Gauge.full_reach(self, at: Point, reading: Reading, capped: F64) -> F64? {
+fn full_reach_at(gauge: Gauge, at: Point, reading: Reading, capped: F64) -> F64? {
   if reading.is_bare { return none }
   if reading.room - 0.5 <= capped { return capped }  // The halves are for an edge's jagged pixels.
-  disc = max(@room_around(at, capped, reading.room), capped)
+  disc = max(gauge.room_around(at, capped, reading.room), capped)
   if reading.room - 0.5 <= 1.1 * disc { max(disc - 0.5, capped) } else { none }
 }
 
-fn Gauge.readings(self, strides: [Stride]) -> List<Reading> {
+fn readings_along(gauge: Gauge, strides: [Stride]) -> List<Reading> {
   var readings = List<Reading>(), traveled = 0.0
   for i, stride in strides {
     // One stride is too short to give an exact heading, so its neighbors count too.
     (behind, ahead) = (strides[max(i - 1, 0)].from, strides[min(i + 1, strides.size - 1)].to)
-    readings.push(@reading(traveled + stride.length() / 2.0, stride.middle(), behind, ahead))
+    readings.push(
+      reading_at(gauge, traveled + stride.length() / 2.0, stride.middle(), behind, ahead)
+    )
     traveled += stride.length()
   }
 
@@ -223,67 +221,19 @@ fn Gauge.readings(self, strides: [Stride]) -> List<Reading> {
 
 // It's the nearer edge that counts, since a stroke that joins from one side hides the other. A line
 // that gets less than a pixel from `behind` to `ahead` has no heading, and is measured as a dot.
-fn Gauge.reading(self, along: F64, at: Point, behind: Point, ahead: Point) -> Reading {
-  (span, is_bare) = (behind.distance_to(ahead), @ink_at(at.x, at.y) == 0)
+fn reading_at(gauge: Gauge, along: F64, at: Point, behind: Point, ahead: Point) -> Reading {
+  (span, is_bare) = (behind.distance_to(ahead), gauge.is_bare(at))
   if span < 1.0 {
-    room = @room_around(at)
+    room = gauge.room_around(at)
     return Reading { along, room, depth: room, is_joined: false, is_bare }
   }
 
   (dx, dy) = ((ahead.x - behind.x) / span, (ahead.y - behind.y) / span)
-  room = @room(at, -dy, dx)
-  is_joined = @runs_on(at, -dy, dx, room) or @runs_on(at, dy, -dx, room)
-  depth = @room(at, dx, dy, limit: room + spacing)
+  room = gauge.room(at, -dy, dx)
+
+  // A line that's off the middle, by a third of the way to an edge, has twice as far to the other.
+  limit = 2.0 * room + 2.0 * spacing
+  is_joined = gauge.runs_on(at, -dy, dx, room, limit) or gauge.runs_on(at, dy, -dx, room, limit)
+  depth = gauge.room(at, dx, dy, limit: room + spacing)
   Reading { along, room, depth, is_joined, is_bare, side: (-dy, dx) }
-}
-
-// Whether the ink goes on past `room` for more than a line that's off the middle would explain. One
-// that's a third of the way to an edge has twice as far to go to the other.
-fn Gauge.runs_on(self, at: Point, dx: F64, dy: F64, room: F64) -> Bool {
-  var distance = room
-  while @is_ink(at.x + dx * distance, at.y + dy * distance) {
-    if distance > 2.0 * room + 2.0 * spacing { return true }
-    distance += 0.5
-  }
-
-  false
-}
-
-// With a look every 15 degrees, one is within 1% of the shortest way to a straight edge.
-fn Gauge.room_around(self, at: Point, start: F64 = 0.0, limit: F64 = F64.infinity()) -> F64 {
-  var least = limit
-  for degrees in 0..180 by 15 {
-    angle = F64(degrees).to_radians()
-    least = min(least, @room(at, angle.cos(), angle.sin(), least, start))
-  }
-
-  least
-}
-
-// Looks both ways along a unit vector, half a pixel at a time, until it finds paper or the limit.
-// It takes the ink to go at least as far as `start`.
-fn Gauge.room(
-  self,
-  at: Point,
-  dx: F64,
-  dy: F64,
-  limit: F64 = F64.infinity(),
-  start: F64 = 0.0,
-) -> F64 {
-  var distance = (2.0 * start).floor() / 2.0
-  while distance < limit
-      and @is_ink(at.x + dx * distance, at.y + dy * distance)
-      and @is_ink(at.x - dx * distance, at.y - dy * distance) {
-    distance += 0.5
-  }
-
-  max(distance - 0.25, 0.0)
-}
-
-fn Gauge.is_ink(self, x: F64, y: F64) -> Bool { @ink_at(x, y) >= @threshold }
-
-fn Gauge.ink_at(self, x: F64, y: F64) -> u8 {
-  (width, height) = (@shape.width, @shape.height)
-  if not (0.0 <= x < F64(width) and 0.0 <= y < F64(height)) { return 0 }
-  @shape.ink[y.to_int_clamped(0, height) * width + x.to_int_clamped(0, width)]
 }
