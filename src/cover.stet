@@ -3,93 +3,110 @@
 // There it's as wide as it is where it comes clear of them, or the wider of the two if it comes
 // clear on both sides. The ink alone can't say where that is, so this looks at the other lines.
 
+import ./gauge { Gauge }
 import ./nearest { wider_of_nearest }
 import ./overlap { Overlaps, Progress }
 import ./shape { Shape }
+import ./stride { Line, Stride }
 import ./stroke { Point }
 
-// What the ink alone shows of a short, straight part of a stroke.
-pub data Section {
-  from: Point,
-  to: Point,
-  along: F64,
-  // The distance to the nearer edge at the side, and the last ink within that on each side.
-  room: F64,
-  edges: [Point; 2],
-  // The reach if the stroke meets no other.
-  reach: F64,
-  // The reach if it's clear of the others here, or none if the ink shows that it isn't.
-  full_reach: F64?,
-  // How far from its line it's taken to cover the others.
-  radius: F64,
-  // Whether the ink ends sooner ahead or behind than it does at the side.
-  is_at_tip: Bool,
+// How much more than the widest disc the room at the side may be, in a stroke's own ink. Where an
+// edge slants, a look to the side is longer than the shortest way to it, by 1 / cos of the slant.
+// So this allows for a stroke that tapers by up to about 25 degrees on each side.
+const taper_allowance = 1.1
+
+// A short, thin arm's ink may end up to this much sooner ahead than at the side, and not be a tip.
+const tip_margin = 1.0
+
+// The strides' bulges have to have been trimmed.
+pub fn find_reaches_if_clear(edit strides: [Stride], gauge: Gauge) {
+  for edit stride in strides { stride.reach_if_clear = reach_if_clear(stride, gauge) }
 }
 
-fn Section.middle(self) -> Point { @from.toward(@to, 0.5) }
-
-// Returns a reach for each section of each of a letter's strokes.
-pub fn reaches(strokes: [List<Section>], shape: Shape) -> List<List<F64>> {
-  overlaps = overlaps_of(strokes, shape)
-  List.filled_by(strokes.size, stroke => {
-    covers = strokes[stroke].map(section => cover_of(section, (stroke, section.along), overlaps))
-    stroke_reaches(strokes[stroke], covers)
-  })
+// Trimming makes a tapered stroke too narrow, but the widest disc that fits in the ink doesn't. If
+// the room at the side is much more than that, the look ran on down some other ink.
+fn reach_if_clear(stride: Stride, gauge: Gauge) -> F64? {
+  Stride { middle, room, reach, is_bare, .. } = stride
+  if is_bare { return none }
+  if room - 0.5 <= reach { return reach }  // The halves are for an edge's jagged pixels.
+  disc = max(gauge.room_around(middle, reach, room), reach)
+  if room - 0.5 <= taper_allowance * disc { max(disc - 0.5, reach) } else { none }
 }
 
-fn overlaps_of(strokes: [List<Section>], shape: Shape) -> Overlaps {
+// Finds which of the strides' middles and edges are in other ink.
+pub fn overlaps_of(lines: [Line], shape: Shape) -> Overlaps {
+  from shape
+
   var places = List<Point>()
-  for sections in strokes {
-    for section in sections {
-      places.extend([section.middle(), section.edges[0], section.edges[1]])
+  for line in lines {
+    for stride in line.strides {
+      places.push(stride.middle)
+      places.extend(edges(stride))
     }
   }
 
   var overlaps = Overlaps(shape, places)
-  for stroke, sections in strokes { add_stroke(edit overlaps, stroke, sections) }
+  for stroke, line in lines { add_stroke(edit overlaps, stroke, line) }
   overlaps
+}
+
+// The last ink that a look to each side passed before it stopped.
+fn edges(stride: Stride) -> [Point; 2] {
+  distance = max(stride.room - 0.25, 0.0)
+  (Point { x, y }, dx, dy) = (stride.middle, stride.side.0 * distance, stride.side.1 * distance)
+  [Point { x: x + dx, y: y + dy }, Point { x: x - dx, y: y - dy }]
 }
 
 // Discs that are the root of their radius apart still make an edge that's smooth to within a
 // fraction of a pixel. So a wide stroke needs few of them.
-fn add_stroke(edit overlaps: Overlaps, stroke: Int, sections: [Section]) {
-  var latest = sections[0]
-  for i, section in sections {
-    Section { from, to, along, radius, .. } = section
+fn add_stroke(edit overlaps: Overlaps, stroke: Int, line: Line) {
+  Line { pieces, strides, .. } = line
+  var latest = strides[0]
+  for i, stride in strides {
+    radius = disc_radius(stride)
+    now = (stroke, stride.along)
     if radius == 0.0 { continue }
-    if i == 0 { overlaps.add_ink(from, radius, (stroke, along)) }
-    if i == sections.size - 1 { overlaps.add_ink(to, radius, (stroke, along)) }
-    if i == 0 or radius > latest.radius + 0.5 or along - latest.along > radius.sqrt() {
-      overlaps.add_ink(section.middle(), radius, (stroke, along))
-      latest = section
+    if i == 0 { overlaps.add_ink(pieces[0].from, radius, now) }
+    if i == strides.size - 1 { overlaps.add_ink(pieces[pieces.size - 1].to, radius, now) }
+    if i == 0 or radius > disc_radius(latest) + 0.5 or stride.along - latest.along > radius.sqrt() {
+      overlaps.add_ink(stride.middle, radius, now)
+      latest = stride
     }
   }
 }
 
-// Whether a section's line is in other ink, and how many of its two edges are.
-data Cover { has_line: Bool, edge_count: Int }
+// A stroke covers others for a little more than its reach. That errs on the narrow side, and a look
+// along the rest of its ink would seem to be clear.
+fn disc_radius(stride: Stride) -> F64 {
+  min(stride.room, (stride.reach_if_clear else stride.reach) + 0.5)
+}
+
+// Whether a stride's middle is in other ink, and how many of its two edges are.
+data Cover { has_middle: Bool, edge_count: Int }
 
 fn Cover.is_total(self) -> Bool { @edge_count == 2 }
 
-fn cover_of(section: Section, now: Progress, overlaps: Overlaps) -> Cover {
+fn cover_of(stride: Stride, now: Progress, overlaps: Overlaps) -> Cover {
   Cover {
-    has_line: overlaps.is_covered(section.middle(), now),
-    edge_count: section.edges.count(edge => overlaps.is_covered(edge, now)),
+    has_middle: overlaps.is_covered(stride.middle, now),
+    edge_count: edges(stride).count(edge => overlaps.is_covered(edge, now)),
   }
 }
 
-fn stroke_reaches(sections: [Section], covers: [Cover]) -> List<F64> {
-  if covers.all(cover => cover.edge_count == 0) { return sections.map(section => section.reach) }
+// Applies the rule to the strides of the stroke with that number, if anything covers it.
+pub fn correct(edit strides: [Stride], stroke: Int, overlaps: Overlaps) {
+  covers = strides.map(stride => cover_of(stride, (stroke, stride.along), overlaps))
+  if covers.all(cover => cover.edge_count == 0) { return }
 
-  clearings = wider_of_nearest(clear_sections(sections, covers), Clearing {}, wider)
-  List.filled_by(sections.size, i => {
-    (section, Clearing { reach, is_past_tip }) = (sections[i], clearings[i])
-    by_rule = min(section.room, reach)
+  nearest = wider_of_nearest(clearings(strides, covers), Clearing {}, wider)
+  for i, edit stride in strides {
+    by_rule = min(stride.room, nearest[i].reach)
 
     // A stroke that comes clear only at its tips, or not at all, may be wider than they are. So may
     // one that still has an edge of its own here.
-    if is_past_tip and covers[i].is_total() { by_rule } else { max(by_rule, section.reach) }
-  })
+    may_be_wider = not (nearest[i].is_past_tip and covers[i].is_total())
+    stride.reach = if may_be_wider { max(by_rule, stride.reach) } else { by_rule }
+  }
 }
 
 // A place where a stroke is clear of the others, and its reach there.
@@ -101,16 +118,19 @@ fn wider(a: Clearing, b: Clearing) -> Clearing {
 
 // A stroke is clear where it has an edge of its own. But the others' ink is known only roughly, and
 // deep inside it a look may slip past that. So the line has to come out too, in the same stretch.
-fn clear_sections(sections: [Section], covers: [Cover]) -> List<Clearing?> {
-  var clear: List<Clearing?> = List.filled_by(sections.size, i => {
+fn clearings(strides: [Stride], covers: [Cover]) -> List<Clearing?> {
+  var clear: List<Clearing?> = List.filled_by(strides.size, i => {
     if covers[i].is_total() { return none }
-    Clearing { reach: try sections[i].full_reach, is_past_tip: not sections[i].is_at_tip }
+    Clearing {
+      reach: try strides[i].reach_if_clear,
+      is_past_tip: not strides[i].is_in_tip(tip_margin),
+    }
   })
 
   var first = 0
   for end in 0..=clear.size {
     if end < clear.size and clear[end] is not none { continue }
-    if covers[first..end].all(cover => cover.has_line) {
+    if covers[first..end].all(cover => cover.has_middle) {
       for i in first..end { clear[i] = none }
     }
 
