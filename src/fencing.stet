@@ -35,7 +35,7 @@ pub fn fences(parts: [[Piece]], patches: Patches) -> List<Frozen<Fence>?> {
 }
 
 // A letter's part of a stroke is all measured, or all given.
-pub fn is_measured(part: [Piece]) -> Bool { part[0].is_measured }
+pub fn is_measured(part: [Piece]) -> Bool { part[0].is_measured() }
 
 // Returns the numbers of the patches that a stroke's line comes near.
 fn visited_patches(parts: [[Piece]], patches: Patches) -> Set<Size> {
@@ -79,7 +79,7 @@ fn fence_for(part: [Piece], patches: Patches, visited: Set<Size>) -> Frozen<Fenc
     })
   }
 
-  Piece { origin, fence, .. } = part[0]
+  (origin, fence) = (part[0].origin, part[0].fence())
   if far.is_empty() { return fence }
   var runs = far.map(i => from_corner(patches.runs[i], origin))
   if fence is some(before) { runs.extend(before.runs) }

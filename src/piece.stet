@@ -11,15 +11,21 @@ pub data Piece {
   to: Point,
   reach: F64,
   origin: Corner = Corner {},
-  // Whether the reach was measured from the ink, and not given.
-  is_measured: Bool = false,
-  // The ink that the reach leaves out, if there's any.
-  fence: Frozen<Fence>? = none,
+  source: Source = :given,
 }
 
-// A reach that was given is taken as given, even across bare paper, so it gets no fence.
+// Where a reach came from. One that was given is taken as given, even across bare paper. A measured
+// one has a fence if there's ink that it has to leave out.
+pub type Source = given | measured(Frozen<Fence>?)
+
+pub fn Piece.is_measured(self) -> Bool { @source is not :given }
+
+pub inline fn Piece.fence(self) -> read Frozen<Fence>? {
+  if @source is :measured(some(fence)) { fence } else { none }
+}
+
 pub fn Piece.set_fence(edit self, fence: Frozen<Fence>?) {
-  if @is_measured { @fence = fence }
+  if @is_measured() { @source = :measured(fence) }
 }
 
 // Cuts a line at its points, and wherever else a piece would be too long. A dot is one piece with
@@ -57,15 +63,15 @@ pub spec fn follows(parts: [Piece], stroke: Stroke) -> Bool {
     }
 }
 
-spec fn Piece.is_given(self, reach: F64) -> Bool {
-  identical(@reach, reach) and not @is_measured and @fence is none
-}
+spec fn Piece.is_given(self, reach: F64) -> Bool { identical(@reach, reach) and @source is :given }
 
 // The pieces are as they were, apart from the fences of those that are measured.
 pub spec fn is_only_fenced(pieces: [Piece], before: [Piece]) -> Bool {
   pieces.size == before.size and every i, piece in pieces {
     identical(piece, before[i])
-      or before[i].is_measured and identical(piece, Piece { ..before[i], fence: piece.fence })
+      or before[i].is_measured()
+        and piece.is_measured()
+        and identical(piece, Piece { ..before[i], source: piece.source })
   }
 }
 

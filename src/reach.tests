@@ -137,7 +137,7 @@ test "a dot is measured, even if its point is repeated" {
   shape = drawing([".###.", "#####", "#####", "#####", ".###."])
   point = Point { x: 2.5, y: 2.5 }
   expect pieces([Stroke { points: List.filled(each(1, 3), point) }], shape)
-    == [[Piece { from: point, to: point, reach: 2.25, is_measured: true }]]
+    == [[Piece { from: point, to: point, reach: 2.25, source: :measured(none) }]]
 }
 
 test "a dot's reach is to its nearer edge, so it takes nothing from a stroke that it touches" {

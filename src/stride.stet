@@ -105,7 +105,7 @@ pub fn Line.into_pieces(take self) -> List<Piece> {
   for stride in @strides {
     for edit piece in pieces[stride.first..stride.end] {
       piece.reach = max(stride.reach, least_reach)
-      piece.is_measured = true
+      piece.source = :measured(none)
     }
   }
 

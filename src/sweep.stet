@@ -104,7 +104,7 @@ inline fn sweep_row(
 
 // Returns the runs in some of a row's columns that a piece can't take, measured from its origin.
 inline fn fenced_in_row(piece: Piece, y: Size, first: Size, end: Size) -> [Run] {
-  fence = piece.fence else return []
+  fence = piece.fence() else return []
   fence.runs_in(y - piece.origin.y, first - piece.origin.x, end - piece.origin.x)
 }
 
