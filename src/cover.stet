@@ -5,7 +5,7 @@
 
 import ./gauge { Gauge }
 import ./nearest { wider_of_nearest }
-import ./overlap { Overlaps, Progress }
+import ./overlap { Overlaps, Progress, pixel_at }
 import ./shape { Shape }
 import ./stride { Line, Stride }
 import ./stroke { Point }
@@ -37,15 +37,17 @@ fn reach_if_clear(stride: Stride, gauge: Gauge) -> F64? {
 pub fn overlaps_of(lines: [Line], shape: Shape) -> Overlaps {
   from shape
 
-  var places = List<Point>()
+  var pixels = List<Size>()
   for line in lines {
     for stride in line.strides {
-      places.push(stride.middle)
-      places.extend(edges(stride))
+      [left, right] = edges(stride)
+      for place in [stride.middle, left, right] {
+        if pixel_at(shape, place) is some(pixel) { pixels.push(pixel) }
+      }
     }
   }
 
-  var overlaps = Overlaps(shape, places)
+  var overlaps = Overlaps(shape, pixels)
   for stroke, line in lines { add_stroke(edit overlaps, stroke, line) }
   overlaps
 }

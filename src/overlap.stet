@@ -15,9 +15,8 @@ data Visits { first_left: Progress = (Int.max_value(), 0.0), last_back: Progress
 // `pixels` is sorted, and `visits` has an item for each.
 pub type Overlaps { shape: read Shape, pixels: List<Size>, visits: List<Visits> }
 
-// Only these places can be asked about.
-pub fn Overlaps.new(shape: Shape, places: [Point]) -> Overlaps {
-  var pixels = places.filter_map(place => pixel_at(shape, place))
+// Only places in these pixels, or outside the picture, can be asked about.
+pub fn Overlaps.new(shape: Shape, take pixels: List<Size>) -> Overlaps {
   pixels.sort_by_int(pixel => pixel)
   pixels.dedup()
   Overlaps { shape, visits: List.filled(pixels.size, Visits {}), pixels }
@@ -55,7 +54,7 @@ fn Overlaps.position_of(self, pixel: Int) -> Size {
   @pixels.partition_point(other => other < pixel)
 }
 
-fn pixel_at(shape: Shape, place: Point) -> Size? {
+pub fn pixel_at(shape: Shape, place: Point) -> Size? {
   (width, height) = (shape.width, shape.height)
   if not (0.0 <= place.x < F64(width) and 0.0 <= place.y < F64(height)) { return none }
   Size(place.y.to_int_clamped(0, height) * width + place.x.to_int_clamped(0, width))

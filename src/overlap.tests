@@ -21,7 +21,7 @@ test "a place is covered if it's in the disc of another stroke, or of a far part
     now: random_progress(edit rng),
   })
 
-  var overlaps = Overlaps(shape, places)
+  var overlaps = Overlaps(shape, places.filter_map(place => pixel_at(shape, place)))
   for disc in discs { overlaps.add_ink(disc.center, disc.radius, disc.now) }
   for place in places {
     now = random_progress(edit rng)
