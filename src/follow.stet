@@ -92,8 +92,13 @@ fn Page.follow(edit self, letter: Placed, solo: Solo, spans: [Span]) {
 
       own_index = y * own.width + index - start
       if own.ink[own_index] == @shape.ink[index] {
-        @draft.moments[index] = solo.moment_in_text(own_index, spans)
-        if solo.draft.stray.has(own_index) { @draft.stray.add(index) }
+        if solo.draft.stray.has(own_index) {
+          @draft.moments[index] = spans[spans.size - 1].up
+          @draft.stray.add(index)
+        } else {
+          @draft.moments[index] = solo.moment_in_text(own_index, spans)
+        }
+
         _ = @untimed.remove(index)
       }
 
@@ -110,11 +115,10 @@ fn Solo.new(glyph: Glyph, pace: Pace) -> Solo fails Problem {
   Solo { draft: Draft.of_letter(glyph.shape, route), route }
 }
 
-// Returns when an ink pixel is due, if the letter's strokes are drawn in `spans`.
+// Returns when a pixel that isn't stray is due, if the letter's strokes are drawn in `spans`.
 fn Solo.moment_in_text(self, index: Size, spans: [Span]) -> Tick {
   claim is_in_one(spans, result)
 
-  if @draft.stray.has(index) { return spans[spans.size - 1].up }
   stroke = @route.stroke_at(Duration.from_ms(@draft.moments[index]))
   elapsed = @draft.moments[index] - @route.legs[stroke].down
 
