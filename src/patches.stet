@@ -40,7 +40,12 @@ pub fn Patches.new(shape: Shape) -> Patches {
   var patches = Patches { width, height, runs, numbers: [], block_starts }, sets = UnionFind()
   for i, run in patches.runs {
     (left, right) = (run.first - longest_step, run.end + longest_step)
-    patches.each_in(left, run.y - longest_step, right, run.y + 1, near => _ = sets.union(i, near))
+    patches.each_in(left, run.y - longest_step, right, run.y, near => _ = sets.union(i, near))
+
+    // In its own row, only the run just before it needs a look.
+    if i > 0 and patches.runs[i - 1].y == run.y and patches.runs[i - 1].end > left {
+      _ = sets.union(i, i - 1)
+    }
   }
 
   patches.numbers = sets.labels(patches.runs.size)

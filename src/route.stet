@@ -77,6 +77,7 @@ fn time_segments(pieces: [Piece], down: Tick, pixels_per_second: F64) -> List<Se
   claim identical(pieces_of(result), pieces)
 
   var segments = List<Segment>(), start = F64(down), length = 0.0
+  segments.reserve(pieces.size)
   for piece in pieces {
     length += piece.from.distance_to(piece.to)
     end = F64(down) + length * 1000.0 / pixels_per_second
