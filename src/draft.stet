@@ -30,6 +30,11 @@ fn time_strays(stray: PixelSet, last: Tick, edit moments: [Tick]) {
 
   var index = stray.first_in(0, moments.size)
   while index < moments.size {
+    invariant index == moments.size or stray.holds(index)
+    invariant every i, moment in moments {
+      moment == if i < index and stray.holds(i) { last } else { (old moments)[i] }
+    }
+
     moments[index] = last
     index = stray.first_in(index + 1, moments.size)
   }

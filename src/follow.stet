@@ -45,6 +45,12 @@ pub fn text_draft(
       }
     }
 
+    invariant every index, ink in shape.ink {
+      if ink != 0 and sweep.first_in_route(shape, route, route.legs.size, index) is some(moment) {
+        page.draft.moments[index] == moment and not page.draft.stray.holds(index)
+      }
+    }
+
     if not solos.has(letter.character) { solos[letter.character] = Solo(letter.glyph, pace) }
     page.follow(letter, solos[letter.character], spans[i])
   }

@@ -53,6 +53,10 @@ fn Order.pieces_of(self, part: Part) -> [Piece] {
 
 // For each of the text's letters, returns when the route draws each of its own strokes.
 pub fn Order.spans(self, route: Route, letter_count: Size) -> List<List<Span>> {
+  claim every own in result {
+    every span in own { route.is_down_in(span) }
+  }
+
   var spans = List.filled(letter_count, List<Span>())
   for part in @parts {
     spans[part.letter].push(route.legs[part.stroke].span(part.first, part.end))

@@ -86,6 +86,13 @@ pub spec fn runs_through(parts: [Piece], points: [Point]) -> Bool {
     }
 }
 
+// The pieces are in the same places, whatever their reaches.
+pub spec fn has_same_line(pieces: [Piece], before: [Piece]) -> Bool {
+  pieces.size == before.size and every i, piece in pieces {
+    identical(piece, Piece { ..before[i], reach: piece.reach, source: piece.source })
+  }
+}
+
 spec fn is_chain(parts: [Piece], first: Point, last: Point) -> Bool {
   if parts.is_empty() { return identical(first, last) }
   identical(parts[0].from, first)

@@ -4,7 +4,7 @@
 // way, and a resting pen adds length without getting anywhere. Strides show where the line goes.
 
 import ./gauge { Gauge }
-import ./piece { Piece, cut, runs_through }
+import ./piece { Piece, cut, has_same_line, runs_through }
 import ./stroke { Point }
 
 // The longest piece of a measured line, in pixels.
@@ -101,6 +101,8 @@ fn look(gauge: Gauge, middle: Point, along: F64, behind: Point, ahead: Point) ->
 
 // Returns the line's pieces, each with its stride's reach.
 pub fn Line.into_pieces(take self) -> List<Piece> {
+  claim has_same_line(result, (old self).pieces)
+
   var pieces = take @pieces
   for stride in @strides {
     for edit piece in pieces[stride.first..stride.end] {

@@ -58,6 +58,7 @@ internal fn Timeline.of(
 
   claim identical(result.shape, old shape) and identical(result.route, old route)
   claim result.lags_by(lag)
+  claim if lag == 0s { identical(result.moments, (old draft).moments) }
   claim every i, before in (old draft).moments {
     result.moments[i] == before or trail.trails(result.route, lag, before, result.moments[i])
   }
