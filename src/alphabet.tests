@@ -1,4 +1,4 @@
-import ./helpers { line }
+import /tests/frames { line }
 import ./samples { i, l, p, t }
 
 test "a letter's step is its width, and none of its strokes wait, unless it says otherwise" {

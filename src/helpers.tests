@@ -1,15 +1,12 @@
 import random
+import /tests/frames { line }
 import ./reach
 import ./route { Pace, Route }
 import ./shape { Shape }
-import ./stroke { Point, Stroke }
+import ./stroke { Stroke }
 
 pub fn solid(width: Int, height: Int) -> Shape {
   Shape(width, height, List.filled(width * height, u8(255)))
-}
-
-pub fn line(points: [(F64, F64)], given_reach: F64? = none) -> Stroke {
-  Stroke { points: points.map(((x, y)) => Point { x, y }), reach: given_reach }
 }
 
 // For strokes whose reach is given, which don't depend on the shape.

@@ -1,5 +1,6 @@
+import /tests/frames { line }
 import ./alphabet { Alphabet, Letter }
-import ./helpers { line, solid }
+import ./helpers { solid }
 import ./layout { Layout }
 import ./samples { letters, m, thin }
 

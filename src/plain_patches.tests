@@ -1,8 +1,9 @@
 // Checks which ink a stroke takes across bare paper, against a plain version of the patches.
 
 import random
+import /tests/frames { line }
 import ./alphabet { Alphabet, Letter }
-import ./helpers { line, random_mixed_letter }
+import ./helpers { random_mixed_letter }
 import ./layout { Layout }
 import ./order { Order }
 import ./piece { Piece }

@@ -1,8 +1,8 @@
 // Compares random texts with a plain version, which does just what the rules say, pixel by pixel.
 
 import random
+import /tests/frames { line }
 import ./alphabet { Alphabet, Letter }
-import ./helpers { line }
 import ./plain_reach { first_reach }
 import ./route { Pace }
 import ./shape { Shape }

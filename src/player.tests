@@ -1,4 +1,5 @@
-import ./helpers { drawing, line, random_mixed_letter }
+import /tests/frames { line }
+import ./helpers { drawing, random_mixed_letter }
 
 // Its pixels are due at 400, 410, 420 and 430 ms, and it ends at 950 ms.
 fn dash() -> Player {

@@ -2,7 +2,8 @@
 // package.
 
 import random
-import ./helpers { drawing, line, solid }
+import /tests/frames { line }
+import ./helpers { drawing, solid }
 import ./stroke { Point }
 import ./timeline { Timeline }
 

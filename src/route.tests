@@ -1,4 +1,5 @@
-import ./helpers { line, route_of }
+import /tests/frames { line }
+import ./helpers { route_of }
 import ./shape { Corner }
 
 // An L that's drawn from 400 to 1100 ms, and then a dot from 1500 to 1650 ms.

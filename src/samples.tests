@@ -1,7 +1,7 @@
 // A small alphabet whose moments can be worked out by hand.
 
+import /tests/frames { line }
 import ./alphabet { Letter }
-import ./helpers { line }
 import ./shape { Shape }
 import ./stroke { Stroke }
 

@@ -1,4 +1,5 @@
-import ./helpers { line, solid }
+import /tests/frames { line }
+import ./helpers { solid }
 
 const nan = 0.0 / 0.0
 

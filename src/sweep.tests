@@ -1,5 +1,6 @@
 import random
-import ./helpers { line, route_of, random_letter, solid }
+import /tests/frames { line }
+import ./helpers { route_of, random_letter, solid }
 import ./piece { Piece }
 import ./plain_reach { first_reach }
 import ./route { Pace }

@@ -1,4 +1,5 @@
-import ./helpers { drawing, line, random_letter, random_mixed_letter, solid }
+import /tests/frames { line }
+import ./helpers { drawing, random_letter, random_mixed_letter, solid }
 
 // Draws each pixel as the number of its stroke.
 fn owners(timeline: Timeline) -> List<Text> {

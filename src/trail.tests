@@ -1,5 +1,6 @@
+import /tests/frames { due, line, times }
 import ./alphabet { Alphabet, Letter }
-import ./helpers { line, random_mixed_letter, solid }
+import ./helpers { random_mixed_letter, solid }
 import ./player { Player }
 import ./problem { Problem }
 import ./route { Pace }
@@ -23,11 +24,6 @@ fn r() -> Letter {
 }
 
 fn alone(letter: Letter, pace: Pace) -> Timeline { Timeline(letter.shape, letter.strokes, pace) }
-
-// Returns a pixel's stroke and its moment in milliseconds.
-fn due(timeline: Timeline, x: Int, y: Int) -> (Int, Int)? {
-  timeline.timing_at(x, y).map(timing => (timing.stroke, timing.moment.ms()))
-}
 
 test "the ink comes out behind the pencil, by whole milliseconds" {
   timeline = alone(u(), Pace { lag: each(100ms, 100_900us) })
@@ -117,10 +113,6 @@ test "a letter's pixel waits for the lag or its stroke's end, and nothing else c
     expect due(lagged, x, y)
       == due(prompt, x, y).map(((stroke, moment)) => (stroke, min(moment + lag, ends[stroke])))
   }
-}
-
-fn times(text: Writing) -> List<(Int, Int)> {
-  text.letters.map(letter => (letter.start.ms(), letter.end.ms()))
 }
 
 test "in a text, a serif trails, a speck doesn't, and the letters keep their times" {

@@ -1,5 +1,6 @@
+import /tests/frames { due, line, times }
 import ./alphabet { Letter }
-import ./helpers { line, random_mixed_letter }
+import ./helpers { random_mixed_letter }
 import ./player { Player }
 import ./stroke { Point, Stroke }
 import ./samples { i, inked, l, letters, m, p, r, t, thin }
@@ -8,15 +9,6 @@ fn write(text: Str) -> Writing { Writing(Alphabet(letters(), 10), text) }
 
 fn Writing.size(self) -> (Int, Int) { (@timeline.shape.width, @timeline.shape.height) }
 fn Writing.corners(self) -> List<(Int, Int)> { @letters.map(letter => (letter.x, letter.y)) }
-
-fn Writing.times(self) -> List<(Int, Int)> {
-  @letters.map(letter => (letter.start.ms(), letter.end.ms()))
-}
-
-// Returns a pixel's stroke and its moment in milliseconds.
-fn Writing.due(self, x: Int, y: Int) -> (Int, Int)? {
-  @timeline.timing_at(x, y).map(timing => (timing.stroke, timing.moment.ms()))
-}
 
 // Watches the pencil, and returns the first and last millisecond of each stroke.
 fn Writing.strokes(self) -> List<(Int, Int)> {
@@ -35,7 +27,7 @@ test "letters are written in turn, each where it stands" {
   lp = write("lp")
   expect lp.size() == (6, 28) and lp.corners() == [(0, 0), (5, 8)]
   expect lp.strokes() == [(400, 600), (1000, 1200)] and lp.timeline.duration() == 1600ms
-  expect lp.due(5, 18) == (1, 1098)
+  expect due(lp.timeline, 5, 18) == (1, 1098)
 }
 
 test "a text of one letter is just that letter's lesson" {
@@ -49,15 +41,15 @@ test "an i's dot waits for the end of its word" {
   expect text.size() == (21, 20) and text.corners() == [(0, 0), (5, 0), (20, 0)]
   expect text.letters.map(letter => letter.character) == ['i', 'l', 'i']
   expect text.strokes() == [(400, 560), (960, 1160), (1560, 1710), (2110, 2270), (2670, 2820)]
-  expect text.timeline.duration() == 3220ms and text.due(0, 0) == (2, 1560)
-  expect text.times() == [(400, 560), (960, 1160), (2110, 2270)]
+  expect text.timeline.duration() == 3220ms and due(text.timeline, 0, 0) == (2, 1560)
+  expect times(text) == [(400, 560), (960, 1160), (2110, 2270)]
 }
 
 test "the pencil stays down between joined letters, and leaves no ink of its own" {
   mm = Writing(Alphabet([m()], 10, is_joined_up: true), "mm")
   expect mm.size() == (41, 1) and mm.strokes() == [(400, 800)] and mm.timeline.duration() == 1200ms
-  expect mm.due(21, 0) == (0, 603) and mm.due(20, 0) is none
-  expect mm.times() == [(400, 590), (610, 800)]
+  expect due(mm.timeline, 21, 0) == (0, 603) and due(mm.timeline, 20, 0) is none
+  expect times(mm) == [(400, 590), (610, 800)]
   expect mm.timeline.pencil_at(600ms).at.x == 20.5
 }
 
@@ -72,19 +64,21 @@ test "where letters overlap, a pixel appears once, with the darker ink" {
   expect nm.size() == (35, 1)
   expect nm.timeline.shape.ink == List.filled(15, u8(100)) + List.filled(20, u8(255))
   expect nm.timeline.dabs.filter(dab => dab.index == 19).map(dab => dab.ink) == [255]
-  expect nm.due(19, 0) == (0, 583) and nm.due(20, 0) == (1, 1033)
+  expect due(nm.timeline, 19, 0) == (0, 583) and due(nm.timeline, 20, 0) == (1, 1033)
 }
 
 test "a crossbar that waits doesn't sprout from the next letter" {
   tl = write("tl")
   expect tl.size() == (20, 20) and tl.strokes() == [(400, 600), (1000, 1200), (1600, 1800)]
-  expect tl.due(10, 5) == (1, 1048) and tl.due(9, 5) == (2, 1688) and tl.due(11, 5) == (2, 1708)
+  expect due(tl.timeline, 10, 5) == (1, 1048)
+    and due(tl.timeline, 9, 5) == (2, 1688)
+    and due(tl.timeline, 11, 5) == (2, 1708)
 }
 
 test "ink that's out of reach stays with its own letter, though it touches another" {
   rl = write("rl")
   expect rl.timeline.timing_at(4, 10) == Timeline(r().shape, r().strokes).timing_at(4, 10)
-  expect rl.due(4, 0) == (0, 600) and rl.timeline.stray_count == 1
+  expect due(rl.timeline, 4, 0) == (0, 600) and rl.timeline.stray_count == 1
 }
 
 test "a pale letter is measured on its own shape, and not beside a darker one" {
@@ -121,7 +115,7 @@ test "a tie goes to the first letter, and a darker letter wins though it's later
   }
 
   under = Letter { ..r(), shape: inked(5, 20, 100, (x, y) => x == 0 or y == 10), step: 1 }
-  expect Writing(Alphabet([under, over], 10), "rR").due(4, 10)?.0 == shade - 100
+  expect due(Writing(Alphabet([under, over], 10), "rR").timeline, 4, 10)?.0 == shade - 100
 }
 
 test "a speck waits for its letter's waiting stroke, and isn't stray if a neighbor reaches it" {
@@ -133,7 +127,7 @@ test "a speck waits for its letter's waiting stroke, and isn't stray if a neighb
   }
 
   rl = Writing(Alphabet([dotted, l()], 10), "rl")
-  expect (rl.due(4, 0), rl.timeline.stray_count)
+  expect (due(rl.timeline, 4, 0), rl.timeline.stray_count)
     == if dotted.step == 4 { (some((1, 1000)), 0) } else { (some((2, 1750)), 1) }
 }
 
@@ -146,7 +140,7 @@ test "a joined stroke's least time is for the whole of it" {
   }
 
   mm = Writing(Alphabet([dash], 10, is_joined_up: true), "mm")
-  expect mm.strokes() == [(400, 550)] and mm.times() == [(400, 420), (430, 550)]
+  expect mm.strokes() == [(400, 550)] and times(mm) == [(400, 420), (430, 550)]
 }
 
 test "a bold crossbar that waits leaves the next letter's stem clean, with measured reaches" {
@@ -169,7 +163,7 @@ test "a bold crossbar that waits leaves the next letter's stem clean, with measu
   tl = Writing(Alphabet([bold_t, bold_l], 10), "tl")
   for dab in tl.timeline.dabs {
     (x, y) = (dab.index % 60, dab.index / 60)
-    expect tl.due(x, y)?.0 == if 10 <= x < 18 { 0 } else if 36 <= x < 44 { 1 } else { 2 }
+    expect due(tl.timeline, x, y)?.0 == if 10 <= x < 18 { 0 } else if 36 <= x < 44 { 1 } else { 2 }
   }
 }
 

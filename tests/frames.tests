@@ -1,4 +1,5 @@
-// Makes letters from formulas, and reads back their frames as a child would see them.
+// Makes letters from formulas, and reads back their frames as a child would see them. These
+// helpers use only the package's public names, so the tests in src/ and in tests/ all share them.
 
 import letters { Player, Point, Shape, Stroke, Timeline, Writing }
 
