@@ -1,13 +1,9 @@
 import random
-import /tests/frames { line }
+import /tests/frames { line, solid }
 import ./reach
 import ./route { Pace, Route }
 import ./shape { Shape }
 import ./stroke { Stroke }
-
-pub fn solid(width: Int, height: Int) -> Shape {
-  Shape(width, height, List.filled(width * height, u8(255)))
-}
 
 // For strokes whose reach is given, which don't depend on the shape.
 pub fn route_of(strokes: [Stroke], pace: Pace) -> Route {
@@ -50,9 +46,4 @@ pub fn random_mixed_letter(seed: u64) -> (Shape, List<Stroke>) {
 
 fn random_position(edit rng: random.Rng, size: Int, quarters_per_step: Int) -> F64 {
   F64(rng.below(4 * (size + 5) / quarters_per_step) * quarters_per_step) / 4.0 - 2.5
-}
-
-// In a drawing, a dot is paper and anything else is solid ink.
-pub fn drawing(rows: [Str]) -> Shape {
-  Shape(rows[0].size, rows.size, rows.join("").bytes.map(cell => if cell == '.' { 0 } else { 255 }))
 }

@@ -1,6 +1,5 @@
-import /tests/frames { line }
+import /tests/frames { filled, line, solid }
 import ./alphabet { Alphabet, Letter }
-import ./helpers { solid }
 import ./layout { Layout }
 import ./samples { letters, m, thin }
 
@@ -56,7 +55,7 @@ test "a pair of letters joins everywhere in a text, or nowhere" {
 }
 
 test "each part keeps its reach, and a link has the one that the first part ended with" {
-  tapering = samples.inked(20, 9, 255, (x, y) => (y - 4).abs() <= 4 - x / 6)
+  tapering = filled(20, 9, (x, y) => (y - 4.5).abs() <= 4.0 - (x / 6.0).floor())
   measured = Letter { ..m(), shape: tapering, strokes: [line([(0.5, 4.5), (19.5, 4.5)])] }
   wide = Letter {
     ..m(),

@@ -1,5 +1,5 @@
 import random
-import ./helpers { solid }
+import /tests/frames { solid }
 
 data Disc { center: Point, radius: F64, now: Progress }
 

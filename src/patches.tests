@@ -1,5 +1,5 @@
 import random
-import ./helpers { drawing }
+import /tests/frames { drawing }
 import ./plain_patches { patches_of }
 
 fn count_in(rows: [Str]) -> Int { Set.of(Patches(drawing(rows)).numbers).size }

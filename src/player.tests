@@ -1,5 +1,5 @@
-import /tests/frames { line }
-import ./helpers { drawing, random_mixed_letter }
+import /tests/frames { drawing, line }
+import ./helpers { random_mixed_letter }
 
 // Its pixels are due at 400, 410, 420 and 430 ms, and it ends at 950 ms.
 fn dash() -> Player {

@@ -2,8 +2,7 @@
 // package.
 
 import random
-import /tests/frames { line }
-import ./helpers { drawing, solid }
+import /tests/frames { drawing, line, solid }
 import ./stroke { Point }
 import ./timeline { Timeline }
 

@@ -1,5 +1,4 @@
-import /tests/frames { line }
-import ./helpers { solid }
+import /tests/frames { line, solid }
 
 const nan = 0.0 / 0.0
 

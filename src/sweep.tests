@@ -1,6 +1,6 @@
 import random
-import /tests/frames { line }
-import ./helpers { route_of, random_letter, solid }
+import /tests/frames { line, solid }
+import ./helpers { route_of, random_letter }
 import ./piece { Piece }
 import ./plain_reach { first_reach }
 import ./route { Pace }

@@ -1,5 +1,5 @@
-import /tests/frames { line }
-import ./helpers { drawing, random_letter, random_mixed_letter, solid }
+import /tests/frames { drawing, line, solid }
+import ./helpers { random_letter, random_mixed_letter }
 
 // Draws each pixel as the number of its stroke.
 fn owners(timeline: Timeline) -> List<Text> {

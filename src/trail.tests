@@ -1,10 +1,10 @@
-import /tests/frames { due, line, times }
+import /tests/frames { due, filled, line, solid, times }
 import ./alphabet { Alphabet, Letter }
-import ./helpers { random_mixed_letter, solid }
+import ./helpers { random_mixed_letter }
 import ./player { Player }
 import ./problem { Problem }
 import ./route { Pace }
-import ./samples { inked, m, thin }
+import ./samples { m, thin }
 import ./stroke { Point }
 import ./timeline { Timeline }
 import ./writing { Writing }
@@ -13,14 +13,15 @@ const lagging = Pace { lag: 100ms }
 
 // Its line runs on well past its ink.
 fn u() -> Letter {
-  shape = inked(30, 1, 255, (x, _) => x <= 9)
+  shape = filled(30, 1, (x, _) => x < 10.0)
   Letter { character: 'u', shape, strokes: [thin([(0.5, 0.5), (29.5, 0.5)])], baseline: 1 }
 }
 
 // The u, with a serif and a stray speck.
-fn r() -> Letter {
-  shape = inked(30, 5, 255, (x, y) => y == 0 and x <= 9 or x == 5 and y <= 2 or (x, y) == (20, 4))
-  Letter { ..u(), character: 'r', shape, baseline: 5, step: 40 }
+fn serifed_u() -> Letter {
+  shape =
+    filled(30, 5, (x, y) => y == 0.5 and x < 10.0 or x == 5.5 and y < 3.0 or (x, y) == (20.5, 4.5))
+  Letter { ..u(), shape, baseline: 5, step: 40 }
 }
 
 fn alone(letter: Letter, pace: Pace) -> Timeline { Timeline(letter.shape, letter.strokes, pace) }
@@ -33,7 +34,7 @@ test "the ink comes out behind the pencil, by whole milliseconds" {
   var player = Player(timeline)
   player.advance(550ms)
   expect player.pencil() == alone(u(), Pace {}).pencil_at(550ms)
-  expect player.picture == inked(30, 1, 255, (x, _) => x <= 5).ink
+  expect player.picture == filled(30, 1, (x, _) => x < 6.0).ink
 
   // With or without a lag, this is 150/290 of the way along, which a float rounds.
   expect player.pencil().at.distance_to(Point { x: 15.5, y: 0.5 }) < 1e-14
@@ -45,7 +46,7 @@ test "there's no lag unless one is given" {
 }
 
 test "a crossing's ink trails its own stroke" {
-  shape = inked(30, 30, 255, (x, y) => x == 10 and 5 <= y <= 14 or y == 10 and 5 <= x <= 14)
+  shape = filled(30, 30, (x, y) => x == 10.5 and 5.0 < y < 15.0 or y == 10.5 and 5.0 < x < 15.0)
   strokes = [thin([(10.5, 0.0), (10.5, 30.0)]), thin([(0.0, 10.5), (30.0, 10.5)])]
   timeline = Timeline(shape, strokes, lagging)
   expect due(timeline, 10, 10) == (0, 598) and due(timeline, 9, 10) == (1, 1288)
@@ -53,12 +54,12 @@ test "a crossing's ink trails its own stroke" {
 }
 
 test "a dot's ink trails too" {
-  timeline = Timeline(inked(1, 1, 255, (_, _) => true), [thin([(0.5, 0.5)])], lagging)
+  timeline = Timeline(solid(1, 1), [thin([(0.5, 0.5)])], lagging)
   expect due(timeline, 0, 0) == (0, 500) and timeline.duration() == 950ms
 }
 
 test "a serif trails with its stroke, and a speck doesn't" {
-  timeline = alone(r(), lagging)
+  timeline = alone(serifed_u(), lagging)
   expect due(timeline, 5, 1) == (0, 553) and due(timeline, 5, 2) == (0, 553)
   expect due(timeline, 20, 4) == (0, 690) and timeline.stray_count == 1
 }
@@ -72,7 +73,7 @@ test "ink that would trail into a lift appears as its stroke ends" {
 test "however long the lag, ink stays on its own stroke" {
   strokes = [thin([(0.5, 0.5)]), thin([(2.5, 0.5)])]
   pace = Pace { lag: each(151ms, 600ms, (1 << 32) * 1ms, Duration.from_ms(Int.max_value())) }
-  timeline = Timeline(inked(3, 1, 255, (x, _) => x != 1), strokes, pace)
+  timeline = Timeline(filled(3, 1, (x, _) => x != 1.5), strokes, pace)
   expect due(timeline, 0, 0) == (0, 550) and due(timeline, 2, 0) == (1, 1100)
   expect timeline.duration() == 1500ms
 }
@@ -116,9 +117,9 @@ test "a letter's pixel waits for the lag or its stroke's end, and nothing else c
 }
 
 test "in a text, a serif trails, a speck doesn't, and the letters keep their times" {
-  rr = Writing(Alphabet([r()], 10), "rr", lagging)
-  expect due(rr.timeline, 45, 2) == (1, 1243) and due(rr.timeline, 60, 4) == (1, 1380)
-  expect times(rr) == [(400, 690), (1090, 1380)] and rr.timeline.duration() == 1780ms
+  uu = Writing(Alphabet([serifed_u()], 10), "uu", lagging)
+  expect due(uu.timeline, 45, 2) == (1, 1243) and due(uu.timeline, 60, 4) == (1, 1380)
+  expect times(uu) == [(400, 690), (1090, 1380)] and uu.timeline.duration() == 1780ms
 }
 
 test "ink trails across a join" {
@@ -129,7 +130,7 @@ test "ink trails across a join" {
 }
 
 test "a serif trails past its own letter's end if that's joined, and a speck still doesn't" {
-  shape = inked(20, 3, 255, (x, y) => y == 0 or x == 19 or (x, y) == (5, 2))
+  shape = filled(20, 3, (x, y) => y == 0.5 or x == 19.5 or (x, y) == (5.5, 2.5))
   hooked = Letter { ..m(), shape, baseline: 3 }
   mm = Writing(Alphabet([hooked], 10, is_joined_up: true), "mm", lagging)
   expect times(mm) == [(400, 590), (610, 800)] and mm.timeline.stray_count == 2
@@ -138,7 +139,7 @@ test "a serif trails past its own letter's end if that's joined, and a speck sti
 }
 
 test "a speck trails if a neighbor reaches it" {
-  shape = inked(20, 3, 255, (x, y) => y == 0 or (x, y) == (15, 2))
+  shape = filled(20, 3, (x, y) => y == 0.5 or (x, y) == (15.5, 2.5))
   specked = Letter { ..m(), shape, baseline: 3, step: 10 }
   mu = Writing(Alphabet([specked, u()], 10), "mu", lagging)
   expect due(mu.timeline, 15, 2) == (1, 1133) and mu.timeline.stray_count == 0

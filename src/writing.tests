@@ -1,9 +1,9 @@
-import /tests/frames { due, line, times }
+import /tests/frames { due, filled, line, solid, times }
 import ./alphabet { Letter }
 import ./helpers { random_mixed_letter }
 import ./player { Player }
 import ./stroke { Point, Stroke }
-import ./samples { i, inked, l, letters, m, p, r, t, thin }
+import ./samples { i, l, letters, m, p, r, t, thin }
 
 fn write(text: Str) -> Writing { Writing(Alphabet(letters(), 10), text) }
 
@@ -82,7 +82,7 @@ test "ink that's out of reach stays with its own letter, though it touches anoth
 }
 
 test "a pale letter is measured on its own shape, and not beside a darker one" {
-  shape = inked(60, 60, 100, (x, y) => 24 <= x <= 35 or 24 <= y <= 35)
+  shape = filled(60, 60, (x, y) => 24.0 < x < 36.0 or 24.0 < y < 36.0, 100)
   strokes = [line([(30.0, 0.0), (30.0, 60.0)]), line([(0.0, 30.0), (60.0, 30.0)])]
   plus = Letter { character: '+', shape, strokes, baseline: 60, step: 70 }
   (text, alone) = (Writing(Alphabet([plus, l()], 10), "+l"), Timeline(shape, strokes))
@@ -111,10 +111,10 @@ test "a tie goes to the first letter, and a darker letter wins though it's later
   over = Letter {
     ..r(),
     character: 'R',
-    shape: inked(5, 20, u8(shade), (x, y) => x == 0 or y == 10),
+    shape: filled(5, 20, (x, y) => x == 0.5 or y == 10.5, u8(shade)),
   }
 
-  under = Letter { ..r(), shape: inked(5, 20, 100, (x, y) => x == 0 or y == 10), step: 1 }
+  under = Letter { ..r(), shape: filled(5, 20, (x, y) => x == 0.5 or y == 10.5, 100), step: 1 }
   expect due(Writing(Alphabet([under, over], 10), "rR").timeline, 4, 10)?.0 == shade - 100
 }
 
@@ -132,12 +132,7 @@ test "a speck waits for its letter's waiting stroke, and isn't stray if a neighb
 }
 
 test "a joined stroke's least time is for the whole of it" {
-  dash = Letter {
-    ..m(),
-    shape: inked(3, 1, 255, (_, _) => true),
-    strokes: [thin([(0.5, 0.5), (2.5, 0.5)])],
-    step: 3,
-  }
+  dash = Letter { ..m(), shape: solid(3, 1), strokes: [thin([(0.5, 0.5), (2.5, 0.5)])], step: 3 }
 
   mm = Writing(Alphabet([dash], 10, is_joined_up: true), "mm")
   expect mm.strokes() == [(400, 550)] and times(mm) == [(400, 420), (430, 550)]
@@ -146,7 +141,7 @@ test "a joined stroke's least time is for the whole of it" {
 test "a bold crossbar that waits leaves the next letter's stem clean, with measured reaches" {
   bold_t = Letter {
     character: 't',
-    shape: inked(60, 60, 255, (x, y) => 10 <= x < 18 or 16 <= y < 24),
+    shape: filled(60, 60, (x, y) => 10.0 < x < 18.0 or 16.0 < y < 24.0),
     strokes: [line([(14.0, 0.0), (14.0, 60.0)]), line([(0.0, 20.0), (60.0, 20.0)])],
     baseline: 60,
     step: 36,
@@ -155,7 +150,7 @@ test "a bold crossbar that waits leaves the next letter's stem clean, with measu
 
   bold_l = Letter {
     character: 'l',
-    shape: inked(8, 60, 255, (_, _) => true),
+    shape: solid(8, 60),
     strokes: [line([(4.0, 0.0), (4.0, 60.0)])],
     baseline: 60,
   }

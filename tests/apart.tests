@@ -1,7 +1,7 @@
 // Bold letters whose flat ends are close to ink that they don't touch.
 
 import letters { Alphabet, Letter, Pace, Player, Shape, Stroke, Timeline, Writing }
-import ./frames { due, filled, frame, line, times }
+import ./frames { due, filled, frame, line, solid, times }
 
 fn bold_i() -> Shape {
   filled(44, 100, (x, y) => 10.0 < x < 34.0 and (y < 20.0 or y > 26.0))
@@ -22,13 +22,13 @@ fn capital_l(step: Int, reach: F64? = none) -> Letter {
 
 pub fn small_l() -> Letter {
   strokes = [line([(12.0, 0.0), (12.0, 100.0)])]
-  Letter { character: 'l', shape: filled(24, 100, (_, _) => true), strokes, baseline: 100 }
+  Letter { character: 'l', shape: solid(24, 100), strokes, baseline: 100 }
 }
 
 // A level bar, which joins another that follows it. An l's line starts at its top, so it doesn't.
 fn bar(character: Char, reach: F64? = none) -> Letter {
   strokes = [line([(0.0, 10.0), (40.0, 10.0)], reach)]
-  Letter { character, shape: filled(40, 20, (_, _) => true), strokes, baseline: 20, step: 42 }
+  Letter { character, shape: solid(40, 20), strokes, baseline: 20, step: 42 }
 }
 
 test "a bold i's dot waits for its own stroke" {

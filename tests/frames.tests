@@ -3,11 +3,20 @@
 
 import letters { Player, Point, Shape, Stroke, Timeline, Writing }
 
-// A pixel is solid ink if its middle is in the shape.
-pub fn filled(width: Int, height: Int, has_ink: fn(F64, F64) -> Bool) -> Shape {
+// A pixel has that amount of ink if its middle is in the shape.
+pub fn filled(width: Int, height: Int, has_ink: fn(F64, F64) -> Bool, amount: u8 = 255) -> Shape {
   Shape(width, height, List.filled_by(width * height, i => {
-    if has_ink(F64(i % width) + 0.5, F64(i / width) + 0.5) { u8(255) } else { 0 }
+    if has_ink(F64(i % width) + 0.5, F64(i / width) + 0.5) { amount } else { 0 }
   }))
+}
+
+pub fn solid(width: Int, height: Int, amount: u8 = 255) -> Shape {
+  Shape(width, height, List.filled(width * height, amount))
+}
+
+// In a drawing, a dot is paper and anything else is solid ink.
+pub fn drawing(rows: [Str]) -> Shape {
+  Shape(rows[0].size, rows.size, rows.join("").bytes.map(cell => if cell == '.' { 0 } else { 255 }))
 }
 
 pub fn line(points: [(F64, F64)], reach: F64? = none) -> Stroke {

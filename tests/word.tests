@@ -1,11 +1,10 @@
 // The README's word, through the package's public names.
 
-import letters { Alphabet, Letter, Player, Point, Shape, Stroke, Writing }
+import letters { Alphabet, Letter, Player, Writing }
+import ./frames { drawing, line }
 
 fn letter(character: Char, rows: [Str], lines: [List<(F64, F64)>]) -> Letter {
-  ink = rows.join("").bytes.map(cell => if cell == '#' { u8(255) } else { 0 })
-  strokes = lines.map(points => Stroke { points: points.map(((x, y)) => Point { x, y }) })
-  shape = Shape(rows[0].size, rows.size, ink)
+  (shape, strokes) = (drawing(rows), lines.map(points => line(points)))
   Letter { character, shape, strokes, baseline: 5, step: 2, waiting: strokes.size - 1 }
 }
 
