@@ -2,132 +2,76 @@
 // package.
 
 import random
+import /tests/bars { Bar, bar, between, flaws, outside_all, through }
 import /tests/frames { drawing, line, solid }
 import ./stroke { Point }
 import ./timeline { Timeline }
 
-// A straight stroke whose half-width changes evenly from one end to the other. Its ends are round,
-// or else cut off flat where its line stops.
-data Bar { from: Point, to: Point, first: F64, last: F64, is_flat: Bool = false }
-
-// How far a pixel's middle is outside the bar. It's negative inside.
-fn Bar.outside(self, x: Int, y: Int) -> F64 {
-  (px, py) = (F64(x) + 0.5 - @from.x, F64(y) + 0.5 - @from.y)
-  (dx, dy) = (@to.x - @from.x, @to.y - @from.y)
-  along = (px * dx + py * dy) / (dx * dx + dy * dy)
-  t = along.clamp(0.0, 1.0)
-  radius = @first + (@last - @first) * t
-  if not @is_flat { return (px - dx * t).hypot(py - dy * t) - radius }
-  max((px - dx * along).hypot(py - dy * along) - radius, max(-along, along - 1.0) * dx.hypot(dy))
-}
-
-fn Bar.stroke(self) -> Stroke { Stroke { points: [@from, @to] } }
-
 const side = 100
 
-// A bar through the middle of the picture.
-fn through(degrees: Int, first: F64, last: F64) -> Bar {
-  angle = F64(degrees).to_radians()
-  (dx, dy) = (44.0 * angle.cos(), 44.0 * angle.sin())
-  Bar {
-    from: Point { x: 50.2 - dx, y: 49.9 - dy },
-    to: Point { x: 50.2 + dx, y: 49.9 + dy },
-    first,
-    last,
-  }
-}
-
-fn inked(bars: [Bar], darkest: F64 = 255.0) -> Shape {
+// The bars' ink, with soft edges.
+fn soft_picture(bars: [Bar], darkest: F64 = 255.0) -> Shape {
   Shape(side, side, List.filled_by(side * side, i => {
-    var outside = F64.infinity()
-    for bar in bars { outside = min(outside, bar.outside(i % side, i / side)) }
+    outside = outside_all(bars, F64(i % side) + 0.5, F64(i / side) + 0.5)
     u8(((0.5 - outside).clamp(0.0, 1.0) * darkest).to_int_clamped(0, 255))
   }))
 }
 
-// Looks at the frame when the pencil is on its way to the second stroke. Returns how far ink has
-// sprouted beyond the first bar, and the depth of the deepest notch in it.
-fn flaws(timeline: Timeline, first: Bar) -> (F64, F64) {
-  var sprout = 0.0, notch = 0.0
-  for dab in timeline.dabs {
-    (x, y) = (dab.index % side, dab.index / side)
-    if timeline.timing_at(x, y)?.stroke == 0 {
-      sprout = max(sprout, first.outside(x, y))
-    } else {
-      notch = max(notch, -first.outside(x, y))
-    }
-  }
-
-  (sprout, notch)
+// Expects the first bar to be drawn whole, with no more than `limit` pixels of the second.
+fn expect_clean(first: Bar, second: Bar, strokes: [Stroke], limit: F64) {
+  (sprout, notch) = flaws(Timeline(soft_picture([first, second]), strokes), [first, second])
+  expect sprout <= limit
+  expect notch <= limit
 }
 
 test "a crossing is clean at any angle, whichever stroke is thicker" {
   set_time_limit(120s)
   (radius, other_radius) = each((1.0, 1.0), (5.0, 5.0), (2.0, 9.0), (9.0, 2.0))
-  heading = each(0, 17, 45)
-  first = through(heading, radius, radius)
-  second = through(heading + each(20, 30, 45, 90, 120), other_radius, other_radius)
-  (sprout, notch) =
-    flaws(Timeline(inked([first, second]), [first.stroke(), second.stroke()]), first)
-  expect sprout <= 1.0 and notch <= 1.0
+  heading = each(0.0, 17.0, 45.0)
+  first = through(heading, radius)
+  second = through(heading + each(20.0, 30.0, 45.0, 90.0, 120.0), other_radius)
+  expect_clean(first, second, [first.stroke(), second.stroke()], 1.0)
 }
 
 test "a hairline stays one through a long, shallow crossing" {
-  heading = each(0, 17, 45)
-  (first, second) = (through(heading, 1.0, 1.0), through(heading + each(11, 15, -11), 5.0, 5.0))
+  heading = each(0.0, 17.0, 45.0)
+  (first, second) = (through(heading, 1.0), through(heading + each(11.0, 15.0, -11.0), 5.0))
   expect_clean(first, second, [first.stroke(), second.stroke()], grid_error)
 }
 
 test "the reach follows a stroke that swells, however faint its ink" {
-  first = through(0, 1.0, 9.0)
+  first = Bar { ..through(0.0, 1.0), swell: 8.0 }
   x = each(25.0, 70.0)
-  second = Bar { from: Point { x, y: 10.0 }, to: Point { x, y: 90.0 }, first: 3.0, last: 3.0 }
-  shape = inked([first, second], each(255.0, 60.0))
-  (sprout, notch) = flaws(Timeline(shape, [first.stroke(), second.stroke()]), first)
+  second = bar((x, 10.0), (x, 90.0), 3.0)
+  shape = soft_picture([first, second], each(255.0, 60.0))
+  (sprout, notch) = flaws(Timeline(shape, [first.stroke(), second.stroke()]), [first, second])
   expect sprout <= 1.0 and notch <= 1.5
 }
 
 test "a stroke that starts inside a later one, or is joined by it, sprouts nothing" {
-  whole = through(90, 5.0, 5.0)
-  half = Bar { ..through(each(0, 40), 3.0, 3.0), from: Point { x: 50.2, y: 49.9 } }
+  whole = through(90.0, 5.0)
+  half = Bar { ..through(each(0.0, 40.0), 3.0), from: Point { x: 50.2, y: 49.9 } }
   (first, second) = each((whole, half), (half, whole))
-  (sprout, notch) =
-    flaws(Timeline(inked([first, second]), [first.stroke(), second.stroke()]), first)
-  expect sprout <= 1.0 and notch <= 1.0
+  expect_clean(first, second, [first.stroke(), second.stroke()], 1.0)
 }
 
 test "a line that overshoots its ink still claims a crossing near the tip" {
-  first = Bar {
-    from: Point { x: 50.0, y: 20.0 },
-    to: Point { x: 50.0, y: 90.0 },
-    first: 5.0,
-    last: 5.0,
-  }
-
-  second = Bar {
-    from: Point { x: 20.0, y: 26.0 },
-    to: Point { x: 80.0, y: 26.0 },
-    first: 3.0,
-    last: 3.0,
-  }
-
-  strokes = [line([(50.0, -5.0), (50.0, 104.0)]), second.stroke()]
-  (sprout, notch) = flaws(Timeline(inked([first, second]), strokes), first)
-  expect sprout <= 1.0 and notch <= 1.0
+  (first, second) = (bar((50.0, 20.0), (50.0, 90.0), 5.0), bar((20.0, 26.0), (80.0, 26.0), 3.0))
+  expect_clean(first, second, [line([(50.0, -5.0), (50.0, 104.0)]), second.stroke()], 1.0)
 }
 
 test "a loop doesn't sprout its own later pass" {
-  (first, last) = (through(0, 4.0, 4.0), through(each(-50, -90), 4.0, 4.0))
+  (first, last) = (through(0.0, 4.0), through(each(-50.0, -90.0), 4.0))
   turn = Bar { ..first, from: first.to, to: last.to }
   stroke = Stroke { points: [first.from, first.to, last.to, last.from] }
-  timeline = Timeline(inked([first, turn, last]), [stroke])
+  timeline = Timeline(soft_picture([first, turn, last]), [stroke])
 
   // The pencil goes down at 400 ms, so by 1100 ms it has drawn 70 pixels, and passed the crossing.
   for dab in timeline.dabs {
-    (x, y) = (dab.index % side, dab.index / side)
+    (x, y) = (F64(dab.index % side) + 0.5, F64(dab.index / side) + 0.5)
     if dab.due_ms <= 1100 {
       expect first.outside(x, y) <= 1.0
-    } else if x < 70 {
+    } else if x < 70.0 {
       expect first.outside(x, y) >= -1.0
     }
   }
@@ -184,18 +128,9 @@ fn Bar.recorded(self, step: F64, shake: F64, is_rounded: Bool, seed: u64 = 0) ->
   }
 }
 
-fn between(edit rng: random.Rng, low: F64, high: F64) -> F64 { low + (high - low) * rng.float() }
-
-// Expects the first bar to be drawn whole, with no more than `limit` pixels of the second.
-fn expect_clean(first: Bar, second: Bar, strokes: [Stroke], limit: F64) {
-  (sprout, notch) = flaws(Timeline(inked([first, second]), strokes), first)
-  expect sprout <= limit
-  expect notch <= limit
-}
-
 test "an x whose lines are rounded to whole pixels doesn't sprout" {
-  (first, second) = (through(45, 12.0, 12.0), through(135, 12.0, 12.0))
-  expect_clean(first, second, [first, second].map(bar => bar.recorded(0.2, 0.0, true)), 1.0)
+  (first, second) = (through(45.0, 12.0), through(135.0, 12.0))
+  expect_clean(first, second, [first, second].map(one => one.recorded(0.2, 0.0, true)), 1.0)
 }
 
 // The most that the grid itself can spoil a crossing, at the worst angle. A slanted edge's pixels
@@ -205,9 +140,9 @@ const grid_error = 1.75
 // Two long bars of any widths, which cross at 45 degrees or more.
 fn random_crossing(edit rng: random.Rng) -> (Bar, Bar) {
   (radius, other_radius) = (between(edit rng, 1.0, 12.0), between(edit rng, 1.0, 12.0))
-  heading = rng.below(360)
-  second = through(heading + 45 + rng.below(91), other_radius, other_radius)
-  (through(heading, radius, radius), second)
+  heading = F64(rng.below(360))
+  second = through(heading + F64(45 + rng.below(91)), other_radius)
+  (through(heading, radius), second)
 }
 
 test "a crossing is clean however closely, shakily or coarsely its lines are recorded" (seed: u64) {
@@ -216,7 +151,7 @@ test "a crossing is clean however closely, shakily or coarsely its lines are rec
   (first, second) = random_crossing(edit rng)
   step = 0.01 * 300.0.pow(rng.float())
   (shake, is_rounded) = each((0.0, true), (0.25, false), (0.25, true))
-  strokes = [first, second].map(bar => bar.recorded(step, shake, is_rounded, seed))
+  strokes = [first, second].map(one => one.recorded(step, shake, is_rounded, seed))
   expect_clean(first, second, strokes, grid_error)
 }
 
@@ -228,17 +163,11 @@ test "a short line with 200,000 points is measured promptly" {
 }
 
 // A dot in the middle of the picture. Its bar has a length only so that it has a heading.
-fn dot(radius: F64) -> Bar {
-  Bar {
-    ..through(0, radius, radius),
-    from: Point { x: 50.2, y: 49.9 },
-    to: Point { x: 50.201, y: 49.9 },
-  }
-}
+fn dot(radius: F64) -> Bar { bar((50.2, 49.9), (50.201, 49.9), radius) }
 
 test "a starting dot doesn't sprout along a slanted stroke that's drawn through it" {
-  (radius, heading) = each((12.0, 45), (32.0, 22))
-  (first, second) = (dot(radius), through(heading, radius, radius))
+  (radius, heading) = each((12.0, 45.0), (32.0, 22.0))
+  (first, second) = (dot(radius), through(heading, radius))
   expect_clean(first, second, [Stroke { points: [first.from] }, second.stroke()], 1.25)
 }
 
@@ -247,7 +176,7 @@ test "a dot is clean whichever way a stroke passes through it, even if the tap s
   var rng = random.new(seed)
   radius = between(edit rng, 4.0, 12.0)
   other_radius = each(radius, between(edit rng, 1.0, radius))
-  (first, second) = (dot(radius), through(rng.below(360), other_radius, other_radius))
+  (first, second) = (dot(radius), through(F64(rng.below(360)), other_radius))
   (slide, angle) = (each(0.0, 0.3, 1.0), between(edit rng, 0.0, 7.0))
   (dx, dy) = (slide * angle.cos(), slide * angle.sin())
   tap = line([(first.from.x - dx, first.from.y - dy), (first.from.x + dx, first.from.y + dy)])
@@ -261,8 +190,8 @@ fn Bar.extended(self, back: F64, forth: F64) -> Bar {
 }
 
 test "a bold t doesn't sprout if its crossbar's line runs 2 pixels past the ink" {
-  stem = through(90, 8.0, 8.0)
-  crossbar = Bar { ..through(0, 8.0, 8.0).extended(-28.0, -28.0), is_flat: true }
+  stem = through(90.0, 8.0)
+  crossbar = Bar { ..through(0.0, 8.0).extended(-28.0, -28.0), is_flat: true }
   expect_clean(stem, crossbar, [stem.stroke(), crossbar.extended(2.0, 2.0).stroke()], 1.0)
 }
 
@@ -272,15 +201,15 @@ test "a short stroke's crossing is clean, wherever in or past its tips its line 
   set_time_limit(120s)
   var rng = random.new(u64(each(0..400)))
   (radius, other_radius) = (between(edit rng, 3.0, 12.0), between(edit rng, 1.0, 12.0))
-  (heading, turn, is_flat) = (rng.below(360), 60 + rng.below(61), each(false, true))
-  long = through(heading + turn, other_radius, other_radius)
+  (heading, turn, is_flat) = (F64(rng.below(360)), F64(60 + rng.below(61)), each(false, true))
+  long = through(heading + turn, other_radius)
 
   // Each arm sticks out of the long bar by between a half and a whole of its own width.
-  angle = F64(turn).to_radians()
+  angle = turn.to_radians()
   covered = (other_radius + radius * angle.cos().abs()) / angle.sin()
   tip = if is_flat { 0.0 } else { radius }
   trims = List.filled_by(2, _ => covered + radius * between(edit rng, 1.0, 2.0) - tip - 44.0)
-  short = Bar { ..through(heading, radius, radius).extended(trims[0], trims[1]), is_flat }
+  short = Bar { ..through(heading, radius).extended(trims[0], trims[1]), is_flat }
   overshoots = List.filled_by(2, _ => between(edit rng, 0.0, tip + radius / 2.0))
   strokes = [short.extended(overshoots[0], overshoots[1]).stroke(), long.stroke()]
   expect_clean(short, long, strokes, grid_error)
@@ -288,9 +217,9 @@ test "a short stroke's crossing is clean, wherever in or past its tips its line 
 }
 
 test "a thin stroke doesn't sprout the end of a thick one that only just crosses it" {
-  thin = through(0, 1.5, 1.5)
+  thin = through(0.0, 1.5)
   (radius, overhang) = each((16.0, 8.0), (19.5, 13.5))
-  thick = Bar { ..through(90, radius, radius).extended(0.0, overhang - 44.0), is_flat: true }
+  thick = Bar { ..through(90.0, radius).extended(0.0, overhang - 44.0), is_flat: true }
   expect_clean(thin, thick, [thin.stroke(), thick.stroke()], 1.0)
 }
 
@@ -298,9 +227,9 @@ test "a crossing is clean wherever the later stroke ends, and however thick it i
   set_time_limit(120s)
   var rng = random.new(seed)
   (radius, other_radius) = (between(edit rng, 1.0, 6.0), between(edit rng, 1.0, 20.0))
-  heading = rng.below(360)
-  first = through(heading, radius, radius)
-  whole = through(heading + 60 + rng.below(61), other_radius, other_radius)
+  heading = F64(rng.below(360))
+  first = through(heading, radius)
+  whole = through(heading + F64(60 + rng.below(61)), other_radius)
   overhang = between(edit rng, 0.0, 20.0)
   second = Bar { ..whole.extended(0.0, overhang - 44.0), is_flat: each(false, true) }
   expect_clean(first, second, [first.stroke(), second.stroke()], grid_error)
@@ -309,10 +238,10 @@ test "a crossing is clean wherever the later stroke ends, and however thick it i
 // A line that's off the ink at both ends, and finds some in the middle, could be an overshoot.
 test "a hairline that's too faint to measure doesn't take the stem that it crosses as its own" {
   (heading, radius, arm) =
-    each((each(80, 85, 90), each(8.0, 12.0), each(4.0, 8.0)), (50, 6.0, 24.0))
-  half = radius / F64(heading).to_radians().sin() + arm
-  hairline = through(0, -0.05, -0.05).extended(half - 44.0, half - 44.0)
-  stem = through(heading, radius, radius)
+    each((each(80.0, 85.0, 90.0), each(8.0, 12.0), each(4.0, 8.0)), (50.0, 6.0, 24.0))
+  half = radius / heading.to_radians().sin() + arm
+  hairline = through(0.0, -0.05).extended(half - 44.0, half - 44.0)
+  stem = through(heading, radius)
   expect_clean(hairline, stem, [hairline.stroke(), stem.stroke()], grid_error)
 }
 
@@ -324,6 +253,6 @@ test "a line that's 200,000 pixels long is measured promptly" {
 }
 
 test "a line over bare paper keeps the least reach where it crosses another stroke" {
-  shape = inked([through(each(45..=90), 12.0, 12.0)])
-  expect pieces([through(0, 1.0, 1.0).stroke()], shape)[0].all(piece => piece.reach == 0.75)
+  shape = soft_picture([through(F64(each(45..=90)), 12.0)])
+  expect pieces([through(0.0, 1.0).stroke()], shape)[0].all(piece => piece.reach == 0.75)
 }

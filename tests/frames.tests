@@ -45,11 +45,3 @@ pub fn due(timeline: Timeline, x: Int, y: Int) -> (Int, Int)? {
 pub fn times(text: Writing) -> List<(Int, Int)> {
   text.letters.map(letter => (letter.start.ms(), letter.end.ms()))
 }
-
-// How far a point is from a stroke that's one straight line.
-pub fn from_line(stroke: Stroke, x: F64, y: F64) -> F64 {
-  (from, to) = (stroke.points[0], stroke.points[1])
-  (dx, dy) = (to.x - from.x, to.y - from.y)
-  t = (((x - from.x) * dx + (y - from.y) * dy) / (dx * dx + dy * dy)).clamp(0.0, 1.0)
-  (x - from.x - t * dx).hypot(y - from.y - t * dy)
-}
