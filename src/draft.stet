@@ -18,7 +18,7 @@ pub fn Draft.of_letter(shape: Shape, route: Route) -> Draft {
 
   var untimed = PixelSet.of_ink(shape.ink), moments = List.filled(shape.ink.size, Tick(0))
   sweep.time_reached(shape, route, edit untimed, edit moments)
-  spread.time_joined(shape, edit untimed, edit moments)
+  spread.time_connected(shape, edit untimed, edit moments)
   time_strays(untimed, route.legs[route.legs.size - 1].up, edit moments)
   Draft { moments, stray: untimed }
 }

@@ -34,9 +34,9 @@ pub fn cut(points: [Point], longest: F64, reach: F64) -> List<Piece> {
   claim runs_through(result, points)
   claim every piece in result { piece.is_given(reach) }
 
-  var parts = List<Piece>(), from = points[0]
+  var pieces = List<Piece>(), from = points[0]
   for next in points {
-    invariant is_chain(parts, points[0], from)
+    invariant is_chain(pieces, points[0], from)
 
     length = from.distance_to(next)
     if length == 0.0 { continue }
@@ -44,22 +44,22 @@ pub fn cut(points: [Point], longest: F64, reach: F64) -> List<Piece> {
     start = from
     for i in 1..count {
       to = start.toward(next, F64(i) / F64(count))
-      parts.push(Piece { from, to, reach })
+      pieces.push(Piece { from, to, reach })
       from = to
     }
 
-    parts.push(Piece { from, to: next, reach })
+    pieces.push(Piece { from, to: next, reach })
     from = next
   }
 
-  if parts.is_empty() { [Piece { from, to: from, reach }] } else { parts }
+  if pieces.is_empty() { [Piece { from, to: from, reach }] } else { pieces }
 }
 
 // The pieces are the stroke's line, and have its reach, with no fence, if it gave one.
-pub spec fn follows(parts: [Piece], stroke: Stroke) -> Bool {
-  runs_through(parts, stroke.points)
+pub spec fn follows(pieces: [Piece], stroke: Stroke) -> Bool {
+  runs_through(pieces, stroke.points)
     and if stroke.reach is some(reach) {
-      every piece in parts { piece.is_given(reach) }
+      every piece in pieces { piece.is_given(reach) }
     }
 }
 
@@ -76,13 +76,13 @@ pub spec fn is_only_fenced(pieces: [Piece], before: [Piece]) -> Bool {
 }
 
 // The pieces make one unbroken line, which starts at the first point and visits all the others.
-pub spec fn runs_through(parts: [Piece], points: [Point]) -> Bool {
-  parts.size > 0
+pub spec fn runs_through(pieces: [Piece], points: [Point]) -> Bool {
+  pieces.size > 0
     and points.size > 0
-    and is_chain(parts, points[0], parts[parts.size - 1].to)
-    and (every piece in parts { piece.origin == Corner {} })
+    and is_chain(pieces, points[0], pieces[pieces.size - 1].to)
+    and (every piece in pieces { piece.origin == Corner {} })
     and every point in points {
-      is_at(points[0], point) or any piece in parts { is_at(piece.to, point) }
+      is_at(points[0], point) or any piece in pieces { is_at(piece.to, point) }
     }
 }
 
@@ -93,11 +93,11 @@ pub spec fn has_same_line(pieces: [Piece], before: [Piece]) -> Bool {
   }
 }
 
-spec fn is_chain(parts: [Piece], first: Point, last: Point) -> Bool {
-  if parts.is_empty() { return identical(first, last) }
-  identical(parts[0].from, first)
-    and identical(parts[parts.size - 1].to, last)
-    and every i in 1..parts.size { identical(parts[i - 1].to, parts[i].from) }
+spec fn is_chain(pieces: [Piece], first: Point, last: Point) -> Bool {
+  if pieces.is_empty() { return identical(first, last) }
+  identical(pieces[0].from, first)
+    and identical(pieces[pieces.size - 1].to, last)
+    and every i in 1..pieces.size { identical(pieces[i - 1].to, pieces[i].from) }
 }
 
 spec fn is_at(a: Point, b: Point) -> Bool { identical(a, b) or a.distance_to(b) == 0.0 }

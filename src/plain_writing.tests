@@ -55,7 +55,8 @@ fn Standing.stroke(self, own: Int) -> Stroke {
   line(points.map(point => (point.x + F64(@x), point.y + F64(@y))), reach)
 }
 
-fn Standing.last_prompt(self) -> Int { @letter.strokes.size - @letter.waiting - 1 }
+// Its last stroke that doesn't wait for the end of the word.
+fn Standing.last_in_turn(self) -> Int { @letter.strokes.size - @letter.waiting - 1 }
 
 fn Job.standing(self) -> List<Standing> {
   var all = List<Standing>(), x = 0, word = 0
@@ -81,13 +82,13 @@ fn moves_of(all: [Standing], is_joined_up: Bool) -> List<Move> {
     for own in 0..each.letter.strokes.size { owners.push((i, own)) }
   }
 
-  owners.sort_by(((i, own)) => (all[i].word, own > all[i].last_prompt()))
+  owners.sort_by(((i, own)) => (all[i].word, own > all[i].last_in_turn()))
   var moves = List<Move>(), stroke = -1
   for (i, own) in owners {
     next = all[i].stroke(own)
     stroke += 1
     if is_joined_up and own == 0 and i > 0 and all[i - 1].word == all[i].word {
-      before = all[i - 1].stroke(all[i - 1].last_prompt())
+      before = all[i - 1].stroke(all[i - 1].last_in_turn())
       link = Stroke {
         points: [before.points[before.points.size - 1], next.points[0]],
         reach: before.reach,
@@ -129,22 +130,22 @@ fn set_times(edit moves: [Move], pace: Pace) {
   }
 }
 
-// Whether a pixel is joined, through the letter's ink, to one that the letter reaches.
+// Whether a pixel is connected, through the letter's ink, to one that the letter reaches.
 fn is_led_to(letter: Letter, x: Int, y: Int) -> Bool {
   (own, steps) = (Standing { letter, x: 0, y: 0, word: 0 }, [-1, 0, 1])
-  var patch: List<(Int, Int)> = [(x, y)], at = 0
-  while at < patch.size {
-    (u, v) = patch[at]
+  var connected: List<(Int, Int)> = [(x, y)], at = 0
+  while at < connected.size {
+    (u, v) = connected[at]
     for dx in steps {
       for dy in steps {
-        if own.ink_at(u + dx, v + dy) != 0 { patch.push_unique((u + dx, v + dy)) }
+        if own.ink_at(u + dx, v + dy) != 0 { connected.push_unique((u + dx, v + dy)) }
       }
     }
 
     at += 1
   }
 
-  patch.any(((u, v)) => first_reach(letter.strokes, u, v) is not none)
+  connected.any(((u, v)) => first_reach(letter.strokes, u, v) is not none)
 }
 
 fn move_of(moves: [Move], i: Int, own: Int) -> Move {
@@ -204,7 +205,7 @@ test "a text's picture, letters, pencil and ink agree with a plain version" (see
 
   expect timeline.duration() == rounded_up(moves[moves.size - 1].end) + pace.lift
   expect letters == List.filled_by(all.size, i => {
-    (start, end) = (move_of(moves, i, 0).start, move_of(moves, i, all[i].last_prompt()).end)
+    (start, end) = (move_of(moves, i, 0).start, move_of(moves, i, all[i].last_in_turn()).end)
     WrittenLetter {
       character: all[i].letter.character,
       x: all[i].x,

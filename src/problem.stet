@@ -1,4 +1,5 @@
-// Why a letter was refused. A case's number is the index of the stroke that's at fault.
+// Why a shape, a letter's lesson or a text's lesson was refused. A text can only have `bad_size`,
+// `bad_pace` or `too_long`. A case's number is the index of the stroke that's at fault.
 pub type Problem =
   | bad_size
   | wrong_ink_size

@@ -48,7 +48,7 @@ test "the reach follows a stroke that swells, however faint its ink" {
   expect sprout <= 1.0 and notch <= 1.5
 }
 
-test "a stroke that starts inside a later one, or is joined by it, sprouts nothing" {
+test "a stroke that starts inside a later one, or is met by it, sprouts nothing" {
   whole = through(90.0, 5.0)
   half = Bar { ..through(each(0.0, 40.0), 3.0), from: Point { x: 50.2, y: 49.9 } }
   (first, second) = each((whole, half), (half, whole))

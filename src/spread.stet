@@ -7,9 +7,9 @@ import ./pixel_set { PixelSet }
 import ./route { Tick }
 import ./shape { Shape }
 
-// Sets the moment of each pixel in `untimed` that's joined to a timed one, and removes it. A pixel
-// that has no moment has to be 0 in `moments`.
-pub fn time_joined(shape: Shape, edit untimed: PixelSet, edit moments: [Tick]) {
+// Sets the moment of each pixel in `untimed` that's connected to a timed one, and removes it. A
+// pixel that has no moment has to be 0 in `moments`.
+pub fn time_connected(shape: Shape, edit untimed: PixelSet, edit moments: [Tick]) {
   require moments.size == shape.ink.size
 
   claim every moment in moments { moment == 0 or (old moments).has(moment) }
@@ -44,9 +44,9 @@ inline fn spread(shape: Shape, steps: Steps, edit untimed: PixelSet, edit moment
     invariant every pixel in ring { has_timed_neighbor(shape, moments, pixel) }
     invariant none_is_lost(old untimed, untimed, moments, ring)
 
-    var is_joined = false
-    each_around(shape, steps, at, near => if moments[near] != 0 { is_joined = true })
-    if is_joined and untimed.remove(at) { ring.push(u32(at)) }
+    var is_connected = false
+    each_around(shape, steps, at, near => if moments[near] != 0 { is_connected = true })
+    if is_connected and untimed.remove(at) { ring.push(u32(at)) }
     at = untimed.first_in(at + 1, shape.ink.size)
   }
 

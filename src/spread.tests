@@ -6,7 +6,7 @@ fn after_spreading(rows: [Str]) -> List<Text> {
   shape = Shape(width, rows.size, cells.map(cell => u8(Int(cell != '.'))))
   var untimed = PixelSet.of_ink(cells.map(cell => u8(Int(cell == '#'))))
   var moments = cells.map(cell => Tick(cell.to_digit(10) else 0))
-  time_joined(shape, edit untimed, edit moments)
+  time_connected(shape, edit untimed, edit moments)
   drawn = List.filled_by(cells.size, i => {
     if untimed.has(i) { "#" } else if moments[i] == 0 { "." } else { "{moments[i]}" }
   })
@@ -14,12 +14,12 @@ fn after_spreading(rows: [Str]) -> List<Text> {
   List.filled_by(rows.size, y => drawn[y * width..(y + 1) * width].join(""))
 }
 
-test "a serif goes with the stroke that it's joined to, and not with a nearer one" {
+test "a serif goes with the stroke that it's connected to, and not with a nearer one" {
   expect after_spreading(["1.....", "1.....", "1.....", "1.####", "1....7"])
     == ["1.....", "1.....", "1.....", "1.7777", "1....7"]
 }
 
-test "a hairline that's joined only at its corners is followed" {
+test "a hairline that's connected only at its corners is followed" {
   expect after_spreading(["3..", ".#.", "..#"]) == ["3..", ".3.", "..3"]
 }
 
@@ -48,16 +48,16 @@ fn spread_slowly(rows: [Text], limit: Int) -> List<Text> {
     for y, row in before {
       for x, cell in row {
         if cell != '#' { continue }
-        var latest: u8 = '0', is_joined = false
+        var latest: u8 = '0', is_connected = false
         for v, other_row in before {
           for u, other in other_row {
             distance = (u - x) * (u - x) + (v - y) * (v - y)
             if other.is_digit() and distance <= 2 { latest = max(latest, other) }
-            if other.is_digit() and distance <= limit { is_joined = true }
+            if other.is_digit() and distance <= limit { is_connected = true }
           }
         }
 
-        if is_joined { grid[y][x] = latest }
+        if is_connected { grid[y][x] = latest }
       }
     }
 

@@ -1,12 +1,12 @@
 // Every frame of some real letters, against what a pen would have written by then.
 
-import ./alphabet { Kind, Letter }
+import ./copybook { Figure, Kind }
 import ./pen { Ends, Flaws, Lesson, Pen }
 
 // A reach is measured to a quarter of a pixel, and a soft edge is one pixel more.
 const clean = 1.25
 
-fn of_kind(kinds: [Kind]) -> List<Letter> { Letter.all.filter(letter => kinds.has(letter.kind)) }
+fn of_kind(kinds: [Kind]) -> List<Figure> { Figure.all.filter(figure => kinds.has(figure.kind)) }
 
 fn expect_flaws_within(limit: F64, lesson: Lesson) {
   Flaws { sprout, notch } = lesson.flaws()
@@ -15,19 +15,19 @@ fn expect_flaws_within(limit: F64, lesson: Lesson) {
   expect lesson.timeline.stray_count == 0
 }
 
-test "loops, retraced stems and joins are clean in every frame" {
+test "loops, retraced stems and junctions are clean in every frame" {
   set_time_limit(120s)
   pen = Pen { radius: each(1.0, 1.5, 2.5, 4.0, 8.0) }
-  expect_flaws_within(clean, Lesson(each(Letter.all).paths(), pen))
+  expect_flaws_within(clean, Lesson(each(Figure.all).paths(), pen))
 }
 
 test "a font's square and flat ends are clean in every frame" {
   set_time_limit(120s)
-  (letter, ends) = each(
+  (figure, ends) = each(
     (each(of_kind([:crossed])), Ends.square),
     (each(of_kind([:crossed, :cornered])), Ends.flat),
   )
-  expect_flaws_within(clean, Lesson(letter.paths(), Pen { radius: each(1.0, 2.5, 4.0, 8.0), ends }))
+  expect_flaws_within(clean, Lesson(figure.paths(), Pen { radius: each(1.0, 2.5, 4.0, 8.0), ends }))
 }
 
 // No round tip reaches a square corner, so where two strokes end together, nothing says whose it
@@ -45,12 +45,12 @@ test "lines that are a little off the middle spoil no more than twice that dista
   set_time_limit(120s)
   radius = each(2.5, 7.5)
   wander = radius / 5.0
-  lesson = Lesson(each(Letter.all).paths(), Pen { radius }, wander, each(0.0, 2.0, 4.0))
+  lesson = Lesson(each(Figure.all).paths(), Pen { radius }, wander, each(0.0, 2.0, 4.0))
   expect_flaws_within(clean + 2.0 * wander, lesson)
 }
 
 test "the judge does see a reach that's too wide, or too narrow" {
-  paths = Letter.t.paths()
+  paths = Figure.t.paths()
   expect Lesson(paths, Pen { radius: 4.0 }, reach: 7.0).flaws().sprout > 2.5
   expect Lesson(paths, Pen { radius: 4.0 }, reach: 1.0).flaws().notch > 2.5
 }

@@ -1,4 +1,4 @@
-// The middles of some letters' strokes, as a child is taught to write them.
+// The middles of some letters' and digits' strokes, as a child is taught to write them.
 
 import letters { Point }
 import ./pen { curve }
@@ -7,7 +7,7 @@ import ./pen { curve }
 // a cornered one, a stroke's end lies at the edge of another.
 pub type Kind = looped | retraced | crossed | cornered
 
-pub table Letter | kind: Kind {
+pub table Figure | kind: Kind {
   e              | :looped
   l              | :looped
   eight          | :looped
@@ -24,7 +24,7 @@ pub table Letter | kind: Kind {
   four           | :cornered
 }
 
-pub fn Letter.paths(self) -> List<List<Point>> {
+pub fn Figure.paths(self) -> List<List<Point>> {
   match self {
     :e => [
       curve([
