@@ -47,6 +47,11 @@ test "a bold i's dot is stray if its stroke was forgotten" {
   expect timeline.dabs.count(dab => dab.index / 44 < 20 and dab.due_ms == 1140) == 480
 }
 
+test "off-white paper counts as ink, so a forgotten dot isn't stray, and appears first" {
+  timeline = Timeline(Shape(44, 100, bold_i().ink.map(ink => max(ink, 3))), [stem()])
+  expect timeline.stray_count == 0 and due(timeline, 22, 10) == (0, 400)
+}
+
 test "a given reach crosses bare paper, in a letter or a text" {
   expect due(Timeline(bold_i(), [stem(12.0), dot()]), 22, 14) == (0, 400)
   text = Writing(Alphabet([capital_l(76, 12.0), small_l()], 10), "Ll")

@@ -1,7 +1,32 @@
-// The README's word, through the package's public names.
+// The README's examples, through the package's public names.
 
-import letters { Alphabet, Letter, Player, Writing }
+import letters { Alphabet, Letter, Player, Timeline, Writing }
 import ./frames { drawing, line }
+
+test "the README's plus sign is painted down, and then across" {
+  shape = drawing(["..#..", "..#..", "#####", "..#..", "..#.."])
+  var player =
+    Player(Timeline(shape, [line([(2.5, 0.0), (2.5, 5.0)]), line([(0.0, 2.5), (5.0, 2.5)])]))
+  var painted = List<(Int, Int, Int)>()
+  while not player.is_finished() {
+    player.advance(20ms)
+    for dab in player.painted() {
+      painted.push((player.now.ms(), dab.index % 5, dab.index / 5))
+    }
+  }
+
+  expect painted == [
+    (400, 2, 0),
+    (420, 2, 1),
+    (420, 2, 2),
+    (440, 2, 3),
+    (440, 2, 4),
+    (960, 0, 2),
+    (960, 1, 2),
+    (980, 3, 2),
+    (1000, 4, 2),
+  ]
+}
 
 fn letter(character: Char, rows: [Str], lines: [List<(F64, F64)>]) -> Letter {
   (shape, strokes) = (drawing(rows), lines.map(points => line(points)))
